@@ -1,0 +1,25 @@
+// Places and straight lines on a plate. The unit is one step of the grid, and y points down.
+
+pub data Vector { x: F64 = 0.0, y: F64 = 0.0 }
+pub Vector is vector
+
+pub fn Vector.dot(self, other: Vector) -> F64 { @x * other.x + @y * other.y }
+
+// This is positive if `other` points clockwise of self, as the page shows them.
+pub fn Vector.cross(self, other: Vector) -> F64 { @x * other.y - @y * other.x }
+
+pub fn Vector.length(self) -> F64 { @dot(self).sqrt() }
+pub fn Vector.distance_to(self, other: Vector) -> F64 { (other - self).length() }
+pub fn Vector.direction_to(self, other: Vector) -> Vector { (other - self) / @distance_to(other) }
+
+pub type Turn = clockwise | counterclockwise
+
+// Every angle in a soap film is a multiple of 60°, so no other turn is needed.
+pub fn Vector.turned_60(self, turn: Turn) -> Vector {
+  sine = if turn == :clockwise { 0.75.sqrt() } else { -(0.75.sqrt()) }
+  Vector { x: @x * 0.5 - @y * sine, y: @x * sine + @y * 0.5 }
+}
+
+pub data Segment { from: Vector, to: Vector }
+
+pub fn Segment.length(self) -> F64 { @from.distance_to(@to) }
