@@ -23,3 +23,8 @@ pub fn Vector.turned_60(self, turn: Turn) -> Vector {
 pub data Segment { from: Vector, to: Vector }
 
 pub fn Segment.length(self) -> F64 { @from.distance_to(@to) }
+
+// This is none unless `end` is one of the segment's ends.
+pub fn Segment.other_end(self, end: Vector) -> Vector? {
+  if end == @from { @to } else if end == @to { @from } else { none }
+}

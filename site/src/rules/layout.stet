@@ -1,0 +1,52 @@
+// The pins and the film that a plate hides. The rules of the brief are claims on this type, so no
+// plate can break them, however it was dealt.
+import ./film { Film }
+import ./grid { Point, are_distinct, places }
+import ./steiner { all_films }
+
+pub const most_pins = 5
+
+// Two films are nearly tied unless the longer is at least 2% longer.
+pub const clear_lead = 1.02
+
+pub type Layout { pub readonly pins: List<Point>, pub readonly film: Film }
+  claim 2 <= @pins.size <= 5 and are_distinct(@pins)
+  claim @film.connects(places(@pins))
+  claim @film.is_at_rest(places(@pins))
+  claim is_clear_winner(@film, all_films(places(@pins)))
+
+// The film is among the candidates, and all the others are at least 2% longer.
+spec fn is_clear_winner(film: Film, candidates: [Film]) -> Bool {
+  any winner in 0..candidates.size {
+    identical(candidates[winner], film) and every rival in 0..candidates.size {
+      rival == winner or candidates[rival].length() >= film.length() * 1.02
+    }
+  }
+}
+
+pub type Rejection = wrong_count | repeated_pin | nearly_tied | unsound_film
+
+pub fn Layout.of(pins: [Point]) -> Layout fails Rejection {
+  claim if succeeds { result.pins == pins }
+
+  if not (2 <= pins.size <= most_pins) { fail Rejection.wrong_count }
+  if not are_distinct(pins) { fail Rejection.repeated_pin }
+  spots = places(pins)
+  film = clear_winner(all_films(spots)) else fail Rejection.nearly_tied
+
+  // The search isn't proved, so its answer is checked.
+  if not (film.connects(spots) and film.is_at_rest(spots)) { fail Rejection.unsound_film }
+  Layout { pins, film }
+}
+
+fn clear_winner(films: [Film]) -> Film? {
+  claim if result is some(film) { is_clear_winner(film, films) }
+
+  lengths = films.map(film => film.length())
+  shortest = try lengths.find(try lengths.min())
+  is_clear = every rival in 0..lengths.size {
+    rival == shortest or lengths[rival] >= lengths[shortest] * clear_lead
+  }
+
+  if is_clear { films[shortest] } else { none }
+}
