@@ -23,6 +23,18 @@ pub fn Vector.turned_60(self, turn: Turn) -> Vector {
 pub data Segment { from: Vector, to: Vector }
 
 pub fn Segment.length(self) -> F64 { @from.distance_to(@to) }
+pub fn Segment.direction(self) -> Vector { @from.direction_to(@to) }
+
+// The place on the segment's line that's this far past `from`.
+pub fn Segment.at(self, distance: F64) -> Vector { @from + @direction() * distance }
+
+// How far past `from` the line comes nearest to the place.
+pub fn Segment.distance_along(self, place: Vector) -> F64 { (place - @from).dot(@direction()) }
+
+// How far the line misses the place by, if it's carried on past both ends.
+pub fn Segment.distance_across(self, place: Vector) -> F64 {
+  (place - @from).cross(@direction()).abs()
+}
 
 // This is none unless `end` is one of the segment's ends.
 pub fn Segment.other_end(self, end: Vector) -> Vector? {

@@ -10,6 +10,21 @@ pub fn Point.place(self) -> Vector { Vector { x: F64(@x), y: F64(@y) } }
 
 pub fn places(points: [Point]) -> List<Vector> { points.map(point => point.place()) }
 
+// A square has the numbers of the point at its top left corner.
+pub type Gap = Int where 0 <= it < squares_across
+pub data Square { x: Gap, y: Gap }
+
+pub fn Square.center(self) -> Vector { Vector { x: F64(@x) + 0.5, y: F64(@y) + 0.5 } }
+
+pub fn all_squares() -> List<Square> {
+  var squares = List<Square>()
+  for y in 0..squares_across {
+    for x in 0..squares_across { squares.push(Square { x, y }) }
+  }
+
+  squares
+}
+
 pub fn are_distinct<T: Equal>(items: [T]) -> Bool {
   every later in 0..items.size {
     every earlier in 0..later { items[earlier] != items[later] }
