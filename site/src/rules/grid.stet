@@ -8,6 +8,14 @@ pub data Point { x: Line, y: Line }
 
 pub fn Point.place(self) -> Vector { Vector { x: F64(@x), y: F64(@y) } }
 
+// This is none if the place is off the grid by half a step or more.
+pub fn nearest_point(place: Vector) -> Point? {
+  Point {
+    x: try Line.of(try place.x.round().to_int()),
+    y: try Line.of(try place.y.round().to_int()),
+  }
+}
+
 pub fn places(points: [Point]) -> List<Vector> { points.map(point => point.place()) }
 
 // A square has the numbers of the point at its top left corner.

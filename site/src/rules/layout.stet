@@ -6,8 +6,8 @@ import ./steiner { all_films }
 
 pub const most_pins = 5
 
-// Two films are nearly tied unless the longer is at least 2% longer.
-pub const clear_lead = 1.02
+// Two films are nearly tied unless the longer is at least 1% longer.
+pub const clear_lead = 1.01
 
 pub type Layout { pub readonly pins: List<Point>, pub readonly film: Film }
   claim 2 <= @pins.size <= 5 and are_distinct(@pins)
@@ -15,11 +15,11 @@ pub type Layout { pub readonly pins: List<Point>, pub readonly film: Film }
   claim @film.is_at_rest(places(@pins))
   claim is_clear_winner(@film, all_films(places(@pins)))
 
-// The film is among the candidates, and all the others are at least 2% longer.
+// The film is among the candidates, and all the others are at least 1% longer.
 spec fn is_clear_winner(film: Film, candidates: [Film]) -> Bool {
   any winner in 0..candidates.size {
     identical(candidates[winner], film) and every rival in 0..candidates.size {
-      rival == winner or candidates[rival].length() >= film.length() * 1.02
+      rival == winner or candidates[rival].length() >= film.length() * 1.01
     }
   }
 }

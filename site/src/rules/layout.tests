@@ -7,16 +7,19 @@ test "a square is rejected, since its film could lie either way" {
 }
 
 // The film round a w by h rectangle is w + h√3 long one way, and h + w√3 the other.
-test "a rectangle is accepted if its two films are over 2% apart" {
+test "a rectangle is accepted if its two films are over 1% apart" {
   layout = layout_of([(0, 0), (8, 0), (8, 7), (0, 7)])
   expect layout.film.length().is_near(8.0 + 7.0 * 3.0.sqrt(), 1e-9)
   expect layout.film.junctions.size == 2
 }
 
 // Here the tripod is 3 + 4√3 long, which is 9.93, and the two plain walls come to 10.
-test "a junction that saves under 2% is a near tie" {
+test "a junction that saves under 1% is a near tie" {
   expect layout_of([(0, 0), (8, 0), (4, 3)]) fails Rejection.nearly_tied
   expect layout_of([(0, 0), (8, 0), (4, 4)]).film.junctions.size == 1
+
+  // This tripod is 6.35 long, and the plain walls come to 6.43, which is 1.3% more.
+  expect layout_of([(0, 0), (5, 0), (2, 2)]).film.junctions.size == 1
 }
 
 test "a layout needs two to five different pins" {

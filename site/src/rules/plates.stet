@@ -1,0 +1,58 @@
+// The hundred plates. Each is dealt from its number, so it's the same for everyone.
+import random
+import ./film { Film }
+import ./geometry { Vector }
+import ./grid { Square, all_squares }
+import ./layout { Layout }
+import ./peephole { look }
+import ./proposal { propose_pins }
+
+// In the first three levels, every pin is at the end of one wall. In the last there's a junction
+// fewer, so the film has to bend round a pin. `peepholes` are the player's own, and leave out the
+// one that a plate with a head start comes with.
+pub table Level | title: Str    | pins: Int | junctions: Int | peepholes: Size | has_head_start: Bool {
+  three         | "Three pins"  | 3         | 1              | 3               | true
+  four          | "Four pins"   | 4         | 2              | 4               | true
+  five          | "Five pins"   | 5         | 3              | 5               | true
+  dark          | "In the dark" | 5         | 2              | 7               | false
+}
+
+pub const plates_per_level = 25
+pub const plate_count = 100
+pub type PlateNumber = Int where 1 <= it <= plate_count
+
+pub fn level_of(number: PlateNumber) -> Level { Level.all[(number - 1) / plates_per_level] }
+
+pub fn Level.numbers(self) -> List<PlateNumber> {
+  List.filled_by(plates_per_level, i => Int(self) * plates_per_level + i + 1)
+}
+
+// `head_start` is a peephole that's open before the player begins.
+pub data Plate { layout: Layout, peepholes: Size, head_start: Square? = none }
+
+pub fn deal(number: PlateNumber) -> Plate {
+  level = level_of(number)
+  var rng = random.new(number)
+  loop {
+    pins = propose_pins(level.pins, level.junctions, edit rng) else continue
+    layout = Layout.of(pins) catch _ { continue }
+    if layout.film.junctions.size != level.junctions or not is_fair(layout.film) { continue }
+    if not level.has_head_start { return Plate { layout, peepholes: level.peepholes } }
+    head_start = rng.choice(plain_views(layout.film)) else continue
+    return Plate { layout, peepholes: level.peepholes, head_start }
+  }
+}
+
+// Every wall is longer than a peephole is wide, and every junction is well inside some peephole.
+fn is_fair(film: Film) -> Bool {
+  film.walls.all(wall => wall.length() >= 1.3) and film.junctions.all(is_in_plain_view)
+}
+
+fn is_in_plain_view(junction: Vector) -> Bool {
+  all_squares().any(square => square.center().distance_to(junction) <= 0.5)
+}
+
+// The squares that would show one long piece of wall, and nothing else.
+fn plain_views(film: Film) -> List<Square> {
+  all_squares().filter(square => look(film, square).pieces is [piece] and piece.length() >= 1.0)
+}
