@@ -1,0 +1,109 @@
+// One player's try at one plate. The plate is private to this file, so until the paint is wiped,
+// the page can learn of it only what `sights`, `film_length` and the counts give.
+import ./grid { Point, Square, are_distinct }
+import ./layout { Layout }
+import ./peephole { Sight, look }
+import ./plates { Plate }
+
+pub type Game {
+  plate: Plate,
+  pub readonly scratched: List<Square> = [],
+  pub readonly marks: List<Point> = [],
+  pub readonly is_wiped: Bool = false,
+}
+  // No more peepholes are scratched than the plate allows, and none is spent on an open one.
+  claim @scratched.size <= @plate.peepholes
+  claim are_distinct(@scratched) and every square in @scratched { @plate.head_start != square }
+  // There's at most one mark for each pin, and one on each point.
+  claim @marks.size <= @plate.layout.pins.size and are_distinct(@marks)
+  // The pins never move, a peephole never closes, and nothing changes once the paint is gone.
+  claim every method { identical(@plate, old @plate) }
+  claim every method {
+    every square in old @scratched { @scratched.has(square) }
+  }
+  claim every method {
+    if old @is_wiped { identical(self, old self) }
+  }
+
+pub fn Game.new(take plate: Plate) -> Game { Game { plate } }
+
+pub fn Game.pin_count(self) -> Size { @plate.layout.pins.size }
+pub fn Game.film_length(self) -> F64 { @plate.layout.film.length() }
+pub fn Game.peepholes_left(self) -> Size { @plate.peepholes - @scratched.size }
+pub fn Game.marks_left(self) -> Size { @pin_count() - @marks.size }
+
+pub fn Game.is_open(self, square: Square) -> Bool {
+  @plate.head_start == square or @scratched.has(square)
+}
+
+// What each peephole shows, oldest first.
+pub fn Game.sights(self) -> List<Sight> {
+  claim every sight in result { @is_open(sight.square) }
+
+  open = if @plate.head_start is some(square) { [square] + @scratched } else { @scratched }
+  open.map(square => look(@plate.layout.film, square))
+}
+
+pub type Move = scratch(Square) | mark(Point) | unmark(Point) | wipe
+
+pub type Refusal = wiped | already_open | no_peepholes_left | already_marked | no_marks_left
+
+pub fn Game.play(edit self, move: Move) fails Refusal {
+  claim fails
+    == (old @is_wiped or match move {
+      :scratch(square) => old @is_open(square) or old @scratched.size == @plate.peepholes
+      :mark(point) => old @marks.has(point) or old @marks.size == @plate.layout.pins.size
+      :unmark(_) | :wipe => false
+    })
+
+  claim if fails { identical(self, old self) }
+  claim if succeeds {
+    identical(self, match move {
+      :scratch(_) => Game { ..old self, scratched: @scratched }
+      :mark(_) | :unmark(_) => Game { ..old self, marks: @marks }
+      :wipe => Game { ..old self, is_wiped: true }
+    })
+  }
+
+  claim if succeeds and move is :scratch(square) { @scratched == old @scratched + [square] }
+  claim if succeeds and move is :mark(point) { @marks == old @marks + [point] }
+  claim if succeeds and move is :unmark(point) {
+    every other: Point {
+      @marks.has(other) == (other != point and old @marks.has(other))
+    }
+  }
+
+  if @is_wiped { fail Refusal.wiped }
+  match move {
+    :scratch(square) => {
+      if @is_open(square) { fail Refusal.already_open }
+      if @peepholes_left() == 0 { fail Refusal.no_peepholes_left }
+      @scratched.push(square)
+    }
+    :mark(point) => {
+      if @marks.has(point) { fail Refusal.already_marked }
+      if @marks_left() == 0 { fail Refusal.no_marks_left }
+      @marks.push(point)
+    }
+    :unmark(point) => @marks.retain(other => other != point)
+    :wipe => @is_wiped = true
+  }
+}
+
+pub data Outcome { layout: Layout, found: Size, stars: Size }
+
+// There's a star for finding every pin, and then one for each peephole that's left, up to three.
+pub fn Game.outcome(self) -> Outcome? {
+  claim (result is none) == not @is_wiped
+  claim if result is some(outcome) {
+    identical(outcome.layout, @plate.layout)
+      and outcome.found == @plate.layout.pins.count(pin => @marks.has(pin))
+      and (outcome.stars > 0) == (every pin in @plate.layout.pins { @marks.has(pin) })
+      and (outcome.stars == 0 or outcome.stars == min(1 + @plate.peepholes - @scratched.size, 3))
+  }
+
+  if not @is_wiped { return none }
+  found = @plate.layout.pins.count(pin => @marks.has(pin))
+  stars = if found == @pin_count() { min(1 + @peepholes_left(), 3) } else { 0 }
+  Outcome { layout: @plate.layout, found, stars }
+}
