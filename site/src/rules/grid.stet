@@ -3,10 +3,18 @@ import ./geometry { Vector }
 
 pub const squares_across = 8
 
+// The plate goes on past the grid by this much on every side.
+pub const margin = 0.8
+pub const plate_width = F64(squares_across) + 2.0 * margin
+
 pub type Line = Int where 0 <= it <= squares_across
 pub data Point { x: Line, y: Line }
 
 pub fn Point.place(self) -> Vector { Vector { x: F64(@x), y: F64(@y) } }
+
+// Columns are lettered from the left, and rows are numbered from the top.
+pub fn column_name(x: Line) -> Str { "ABCDEFGHI"[x..x + 1] }
+pub fn row_name(y: Line) -> Text { "{y + 1}" }
 
 // This is none if the place is off the grid by half a step or more.
 pub fn nearest_point(place: Vector) -> Point? {
@@ -23,6 +31,13 @@ pub type Gap = Int where 0 <= it < squares_across
 pub data Square { x: Gap, y: Gap }
 
 pub fn Square.center(self) -> Vector { Vector { x: F64(@x) + 0.5, y: F64(@y) + 0.5 } }
+
+pub fn square_under(place: Vector) -> Square? {
+  Square {
+    x: try Gap.of(try place.x.floor().to_int()),
+    y: try Gap.of(try place.y.floor().to_int()),
+  }
+}
 
 pub fn all_squares() -> List<Square> {
   var squares = List<Square>()

@@ -43,16 +43,20 @@ pub fn deal(number: PlateNumber) -> Plate {
   }
 }
 
-// Every wall is longer than a peephole is wide, and every junction is well inside some peephole.
+// The film isn't tucked away in a corner, every wall is longer than a peephole is wide, and every
+// junction is well inside some peephole.
 fn is_fair(film: Film) -> Bool {
-  film.walls.all(wall => wall.length() >= 1.3) and film.junctions.all(is_in_plain_view)
+  film.length() >= 9.0
+    and film.walls.all(wall => wall.length() >= 1.3)
+    and film.junctions.all(is_in_plain_view)
 }
 
 fn is_in_plain_view(junction: Vector) -> Bool {
   all_squares().any(square => square.center().distance_to(junction) <= 0.5)
 }
 
-// The squares that would show one long piece of wall, and nothing else.
+// The squares away from the edge that would show one long piece of wall, and nothing else.
 fn plain_views(film: Film) -> List<Square> {
-  all_squares().filter(square => look(film, square).pieces is [piece] and piece.length() >= 1.0)
+  inner = all_squares().filter(square => [square.x, square.y].all(gap => 1 <= gap <= 6))
+  inner.filter(square => look(film, square).pieces is [piece] and piece.length() >= 1.0)
 }

@@ -1,0 +1,51 @@
+// Draws the whole plate, frame after frame.
+import browser
+import ../rules/grid { Square }
+import ../rules/peephole { Sight }
+import ./holes { Hole, draw_holes }
+import ./pen { Pen, fit_to_plate }
+import ./surfaces { Surfaces, lay }
+
+// All that there is to draw.
+pub data Scene { sights: List<Sight> }
+
+const scratch_seconds = 0.45
+
+// How far each of the scene's animations has got.
+data Motion { seconds: F64 = 0.0, ages: Map<Square, F64> = Map() }
+
+fn Motion.advance(edit self, scene: Scene, seconds: F64) {
+  @seconds += seconds
+  for sight in scene.sights { @ages.get_or_insert(sight.square, 0.0) += seconds }
+}
+
+fn Motion.openness(self, square: Square) -> F64 {
+  min((@ages.get(square) else 0.0) / scratch_seconds, 1.0)
+}
+
+pub fn animate(canvas: HTMLCanvasElement, current_scene: fn() -> Scene) {
+  pen = canvas.get_context("2d") else return
+  var surfaces = Surfaces(1), motion = Motion {}
+  var last_frame = await Window.next_frame()
+  loop {
+    pixels = (F64(canvas.client_width) * window.device_pixel_ratio).round().to_int_clamped(1, 2400)
+    if pixels != surfaces.paint.width {
+      canvas.width = pixels
+      canvas.height = pixels
+      surfaces = Surfaces(pixels)
+    }
+
+    now = await Window.next_frame()
+    scene = current_scene()
+    motion.advance(scene, (now - last_frame) / 1000.0)
+    last_frame = now
+    draw(pen, scene, motion, surfaces)
+  }
+}
+
+fn draw(pen: Pen, scene: Scene, motion: Motion, surfaces: Surfaces) {
+  fit_to_plate(pen)
+  lay(pen, surfaces.paint)
+  holes = scene.sights.map(sight => Hole { sight, openness: motion.openness(sight.square) })
+  draw_holes(pen, holes, surfaces.glass, motion.seconds)
+}

@@ -1,0 +1,39 @@
+// Steps for page tests, in the grid's units.
+import test_tabs { BrowserTab, TestColor, css, open_blank_tab }
+
+pub fn open_game(address: Str = "/") -> BrowserTab {
+  tab = open_blank_tab()
+  tab.set_frame_rate(4)
+  tab.visit(address)
+  tab
+}
+
+// The grid is 8 steps wide, and has a margin of 0.8 on each side.
+fn pixels(tab: BrowserTab, steps: F64) -> F64 {
+  (steps + 0.8) / 9.6 * tab.bounding_box(css("canvas")).width
+}
+
+pub fn point(tab: BrowserTab, x: F64, y: F64) {
+  tab.point_at(css("canvas"), pixels(tab, x), pixels(tab, y))
+}
+
+pub fn press(tab: BrowserTab, x: F64, y: F64) {
+  point(tab, x, y)
+  tab.pointer_down()
+  tab.pointer_up()
+}
+
+pub fn text_of(tab: BrowserTab, selector: Str) -> Text { tab.texts(css(selector)).join("|") }
+
+pub fn color(tab: BrowserTab, x: F64, y: F64) -> TestColor {
+  tab.color_at(css("canvas"), pixels(tab, x), pixels(tab, y))
+}
+
+pub type Look = paint | glass | film | other
+
+pub fn look_at(tab: BrowserTab, x: F64, y: F64) -> Look {
+  TestColor { r, g, b, .. } = color(tab, x, y)
+  if max(r, max(g, b)) < 90 { return :glass }
+  if r > 180 and 4 < g - r < 26 and 0 < g - b < 14 { return :paint }
+  if min(r, min(g, b)) > 150 and max(r, max(g, b)) > 235 { :film } else { :other }
+}
