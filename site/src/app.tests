@@ -1,7 +1,7 @@
 // Plate 1 has pins at (0, 1), (7, 3) and (2, 6), and its junction is at (2.663, 3.937). Its head
 // start is the square whose center is (1.5, 2.5).
 import test_tabs { wait }
-import ./player { look_at, open_game, press, text_of }
+import ./player { look_at, open_game, press, shows_near, text_of }
 
 with test_tabs
 
@@ -12,7 +12,7 @@ test "the page opens on a painted plate, with the film's length and one peephole
   wait(1s)
   expect text_of(tab, "#hidden-length") == "10.57"
   expect look_at(tab, 1.331, 2.469) == :film and look_at(tab, 1.8, 2.3) == :glass
-  expect look_at(tab, 2.663, 3.937) == :paint and look_at(tab, 4.831, 3.469) == :paint
+  expect look_at(tab, 2.331, 4.969) == :paint and look_at(tab, 4.831, 3.469) == :paint
 }
 
 test "a peephole shows what's under it, and is paid for once" {
@@ -32,4 +32,14 @@ test "there's no fourth peephole, and none in the margin" {
   wait(1s)
   expect text_of(tab, "#peepholes-left") == "0"
   expect look_at(tab, 6.5, 6.5) == :glass and look_at(tab, 7.5, 6.5) == :paint
+}
+
+test "a ruler carries a wall across the plate, until its junction is found" {
+  tab = open_game()
+  wait(1s)
+  expect shows_near(tab, 5.5, 7.067, :ruler) and not shows_near(tab, 4.831, 3.469, :ruler)
+  press(tab, 2.5, 3.5)
+  wait(1s)
+  expect not shows_near(tab, 5.5, 7.067, :ruler)
+  expect shows_near(tab, 4.831, 3.469, :ruler) and shows_near(tab, 2.331, 4.969, :ruler)
 }

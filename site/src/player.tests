@@ -29,11 +29,18 @@ pub fn color(tab: BrowserTab, x: F64, y: F64) -> TestColor {
   tab.color_at(css("canvas"), pixels(tab, x), pixels(tab, y))
 }
 
-pub type Look = paint | glass | film | other
+pub type Look = paint | glass | film | ruler | other
 
 pub fn look_at(tab: BrowserTab, x: F64, y: F64) -> Look {
   TestColor { r, g, b, .. } = color(tab, x, y)
   if max(r, max(g, b)) < 90 { return :glass }
+  if r - b > 45 and g - b > 25 { return :ruler }
   if r > 180 and 4 < g - r < 26 and 0 < g - b < 14 { return :paint }
   if min(r, min(g, b)) > 150 and max(r, max(g, b)) > 235 { :film } else { :other }
+}
+
+// Whether anything within a tenth of a step of the place looks that way.
+pub fn shows_near(tab: BrowserTab, x: F64, y: F64, wanted: Look) -> Bool {
+  offsets = [(0.0, 0.0), (0.1, 0.0), (-0.1, 0.0), (0.0, 0.1), (0.0, -0.1)]
+  offsets.any(((dx, dy)) => look_at(tab, x + dx, y + dy) == wanted)
 }

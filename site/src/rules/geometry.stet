@@ -36,6 +36,12 @@ pub fn Segment.distance_across(self, place: Vector) -> F64 {
   (place - @from).cross(@direction()).abs()
 }
 
+pub fn Segment.nearest_to(self, place: Vector) -> Vector {
+  @at(@distance_along(place).clamp(0.0, @length()))
+}
+
+pub fn Segment.distance_to(self, place: Vector) -> F64 { @nearest_to(place).distance_to(place) }
+
 // This is none unless `end` is one of the segment's ends.
 pub fn Segment.other_end(self, end: Vector) -> Vector? {
   if end == @from { @to } else if end == @to { @from } else { none }

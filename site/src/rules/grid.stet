@@ -1,5 +1,5 @@
 // The grid that's ruled on every plate. Pins stand on its points, and peepholes go in its squares.
-import ./geometry { Vector }
+import ./geometry { Segment, Vector }
 
 pub const squares_across = 8
 
@@ -24,6 +24,15 @@ pub fn nearest_point(place: Vector) -> Point? {
   }
 }
 
+pub fn all_points() -> List<Point> {
+  var points = List<Point>()
+  for y in 0..=squares_across {
+    for x in 0..=squares_across { points.push(Point { x, y }) }
+  }
+
+  points
+}
+
 pub fn places(points: [Point]) -> List<Vector> { points.map(point => point.place()) }
 
 // A square has the numbers of the point at its top left corner.
@@ -46,6 +55,20 @@ pub fn all_squares() -> List<Square> {
   }
 
   squares
+}
+
+// Lines go a little past the grid, and stop short of its labels.
+const overhang = 0.3
+
+// `heading` has a length of 1.
+pub fn ray_to_edge(from: Vector, heading: Vector) -> Segment {
+  reach = min(room_ahead(from.x, heading.x), room_ahead(from.y, heading.y))
+  Segment { from, to: from + heading * reach }
+}
+
+fn room_ahead(start: F64, speed: F64) -> F64 {
+  edge = if speed > 0.0 { F64(squares_across) + overhang } else { -overhang }
+  if speed == 0.0 { F64.infinity() } else { (edge - start) / speed }
 }
 
 pub fn are_distinct<T: Equal>(items: [T]) -> Bool {

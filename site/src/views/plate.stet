@@ -3,9 +3,11 @@ import browser
 import ../picture/scene { Scene, animate }
 import ../rules/geometry { Vector }
 import ../rules/grid { margin, plate_width, square_under }
+import ../rules/rulers { rulers_for }
 import ../state/session
 
-live scene = Scene { sights: session.game.sights() }
+live sights = session.game.sights()
+live scene = Scene { sights: @sights, rulers: rulers_for(@sights) }
 
 fn place_of(event: PointerEvent) -> Vector {
   Vector { x: event.x, y: event.y } * (plate_width / event.width) - Vector { x: margin, y: margin }
