@@ -1,7 +1,7 @@
 // Plate 1 has pins at (0, 1), (7, 3) and (2, 6), and its junction is at (2.663, 3.937). Its head
 // start is the square whose center is (1.5, 2.5).
-import test_tabs { wait }
-import ./player { look_at, open_game, press, shows_near, text_of }
+import test_tabs { css, wait }
+import ./player { drag, look_at, mark, open_game, pixels, point, press, shows_near, text_of }
 
 with test_tabs
 
@@ -42,4 +42,72 @@ test "a ruler carries a wall across the plate, until its junction is found" {
   wait(1s)
   expect not shows_near(tab, 5.5, 7.067, :ruler)
   expect shows_near(tab, 4.831, 3.469, :ruler) and shows_near(tab, 2.331, 4.969, :ruler)
+}
+
+test "hovering over a square, or holding it, shows nothing of what's under it" {
+  tab = open_game()
+  point(tab, 4.5, 3.5)
+  tab.pointer_down()
+  wait(1s)
+  expect look_at(tab, 4.831, 3.469) != :film and not shows_near(tab, 6.0, 3.216, :ruler)
+  tab.pointer_up()
+  wait(1s)
+  expect look_at(tab, 4.831, 3.469) == :film and shows_near(tab, 6.0, 3.216, :ruler)
+}
+
+test "a full set of marks shows its own film's length beside the hidden one" {
+  tab = open_game()
+  mark(tab, [(0.0, 8.0), (3.0, 8.0)])
+  expect text_of(tab, "#sketch-length, #comparison, #marks-left") == "–|Mark all 3 pins|1"
+  press(tab, 8.0, 8.0)
+  expect text_of(tab, "#sketch-length, #comparison, #marks-left") == "8.00|2.57 too short|0"
+  drag(tab, (3.0, 8.0), (4.0, 1.0))
+
+  // A tripod on a base of 8 with a height of 7 is 7 + 4√3 long.
+  expect text_of(tab, "#sketch-length, #comparison") == "13.93|3.36 too long"
+  wait(1s)
+  expect shows_near(tab, 4.05, 1.0, :mark) and not shows_near(tab, 3.05, 8.0, :mark)
+  expect look_at(tab, 4.0, 5.691) == :mark
+}
+
+test "the length follows a mark while it's dragged, and goes back if it's dropped outside" {
+  tab = open_game()
+  mark(tab, [(0.0, 1.0), (7.0, 3.0), (2.0, 7.0)])
+  before = text_of(tab, "#sketch-length")
+  point(tab, 2.0, 7.0)
+  tab.pointer_down()
+  point(tab, 2.0, 6.0)
+  expect text_of(tab, "#sketch-length, #comparison") == "10.57|Same length"
+  point(tab, 10.0, 6.0)
+  tab.pointer_up()
+  expect before != "10.57" and text_of(tab, "#sketch-length") == before
+}
+
+test "a second press lifts a mark, and there's none beyond the last" {
+  tab = open_game()
+  mark(tab, [(1.0, 7.0), (2.0, 7.0), (3.0, 7.0), (4.0, 7.0), (2.0, 7.0)])
+  wait(1s)
+  expect [1.05, 2.05, 3.05, 4.05].map(x => shows_near(tab, x, 7.0, :mark))
+    == [true, false, true, false]
+}
+
+test "a touch that's canceled, or a second finger, scratches nothing" {
+  tab = open_game()
+  canvas = css("canvas")
+  tab.finger_down(canvas, pixels(tab, 5.5), pixels(tab, 1.5))
+  tab.cancel_touch()
+  expect text_of(tab, "#peepholes-left") == "3"
+  tab.finger_down(canvas, pixels(tab, 5.5), pixels(tab, 1.5))
+  tab.finger_down(canvas, pixels(tab, 7.5), pixels(tab, 1.5), finger: 2)
+  tab.finger_up(finger: 2)
+  expect text_of(tab, "#peepholes-left") == "3"
+  tab.finger_up()
+  wait(1s)
+  expect look_at(tab, 5.5, 1.5) == :glass and look_at(tab, 7.5, 1.5) == :paint
+}
+
+test "a right click scratches nothing" {
+  tab = open_game()
+  tab.right_click(css("canvas"))
+  expect text_of(tab, "#peepholes-left") == "3"
 }

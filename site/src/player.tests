@@ -9,7 +9,7 @@ pub fn open_game(address: Str = "/") -> BrowserTab {
 }
 
 // The grid is 8 steps wide, and has a margin of 0.8 on each side.
-fn pixels(tab: BrowserTab, steps: F64) -> F64 {
+pub fn pixels(tab: BrowserTab, steps: F64) -> F64 {
   (steps + 0.8) / 9.6 * tab.bounding_box(css("canvas")).width
 }
 
@@ -23,17 +23,30 @@ pub fn press(tab: BrowserTab, x: F64, y: F64) {
   tab.pointer_up()
 }
 
+pub fn drag(tab: BrowserTab, from: (F64, F64), to: (F64, F64)) {
+  point(tab, from.0, from.1)
+  tab.pointer_down()
+  point(tab, to.0, to.1)
+  tab.pointer_up()
+}
+
+pub fn mark(tab: BrowserTab, points: [(F64, F64)]) {
+  tab.click(css("#tool-mark"))
+  for (x, y) in points { press(tab, x, y) }
+}
+
 pub fn text_of(tab: BrowserTab, selector: Str) -> Text { tab.texts(css(selector)).join("|") }
 
 pub fn color(tab: BrowserTab, x: F64, y: F64) -> TestColor {
   tab.color_at(css("canvas"), pixels(tab, x), pixels(tab, y))
 }
 
-pub type Look = paint | glass | film | ruler | other
+pub type Look = paint | glass | film | ruler | mark | other
 
 pub fn look_at(tab: BrowserTab, x: F64, y: F64) -> Look {
   TestColor { r, g, b, .. } = color(tab, x, y)
   if max(r, max(g, b)) < 90 { return :glass }
+  if r > 200 and g < 70 { return :mark }
   if r - b > 45 and g - b > 25 { return :ruler }
   if r > 180 and 4 < g - r < 26 and 0 < g - b < 14 { return :paint }
   if min(r, min(g, b)) > 150 and max(r, max(g, b)) > 235 { :film } else { :other }

@@ -1,15 +1,24 @@
 // Draws the whole plate, frame after frame.
 import browser
-import ../rules/grid { Square }
+import ../rules/film { Film }
+import ../rules/game { Move }
+import ../rules/grid { Point, Square }
 import ../rules/peephole { Sight, radius }
 import ../rules/rulers { Ruler }
 import ./guides { draw_rings, draw_ruler, ruler_ink, slid_out }
 import ./holes { Hole, draw_holes }
+import ./marks { draw_mark, draw_preview, draw_sketch }
 import ./pen { Pen, fit_to_plate }
 import ./surfaces { Surfaces, lay }
 
 // All that there is to draw.
-pub data Scene { sights: List<Sight>, rulers: List<Ruler> }
+pub data Scene {
+  sights: List<Sight>,
+  rulers: List<Ruler>,
+  marks: List<Point>,
+  sketch: Film?,
+  preview: Move?,
+}
 
 const scratch_seconds = 0.45
 const ruler_speed = 22.0
@@ -64,4 +73,7 @@ fn draw(pen: Pen, scene: Scene, motion: Motion, surfaces: Surfaces) {
   holes = scene.sights.map(sight => Hole { sight, openness: motion.openness(sight.square) })
   draw_holes(pen, holes, surfaces.glass, motion.seconds)
   draw_rings(pen, rulers.map(ruler => ruler.span), ruler_ink)
+  if scene.sketch is some(film) { draw_sketch(pen, film) }
+  for point in scene.marks { draw_mark(pen, point) }
+  if scene.preview is some(move) { draw_preview(pen, move) }
 }

@@ -90,6 +90,13 @@ pub fn Game.play(edit self, move: Move) fails Refusal {
   }
 }
 
+// The game as these moves would leave it. It fails if any of them is refused.
+pub fn Game.after(self, moves: [Move]) -> Game fails Refusal {
+  var next = copy self
+  for move in moves { next.play(move) }
+  next
+}
+
 pub data Outcome { layout: Layout, found: Size, stars: Size }
 
 // There's a star for finding every pin, and then one for each peephole that's left, up to three.

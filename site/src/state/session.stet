@@ -7,7 +7,10 @@ pub var game = Game(deal(1))
 // Why the last move was refused, if it was.
 pub var refusal: Refusal? = none
 
-pub fn play(move: Move) {
+pub fn play(moves: [Move]) {
   @refusal = none
-  @game.play(move) catch reason { @refusal = reason }
+  @game = @game.after(moves) catch reason {
+    @refusal = reason
+    return
+  }
 }

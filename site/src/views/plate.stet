@@ -1,13 +1,10 @@
 // The canvas, and what the pointer does on it.
 import browser
-import ../picture/scene { Scene, animate }
+import ../picture/scene { animate }
 import ../rules/geometry { Vector }
-import ../rules/grid { margin, plate_width, square_under }
-import ../rules/rulers { rulers_for }
-import ../state/session
-
-live sights = session.game.sights()
-live scene = Scene { sights: @sights, rulers: rulers_for(@sights) }
+import ../rules/grid { margin, plate_width }
+import ../state/hand
+import ../state/showing
 
 fn place_of(event: PointerEvent) -> Vector {
   Vector { x: event.x, y: event.y } * (plate_width / event.width) - Vector { x: margin, y: margin }
@@ -17,10 +14,12 @@ pub view Plate() {
   <div class="frame">
     <canvas
       aria-label="The plate"
-      on.mount={await animate(element, () => @scene)}
-      on.pointerup={
-        if square_under(place_of(event)) is some(square) { session.play(:scratch(square)) }
-      }
+      on.mount={await animate(element, () => showing.scene)}
+      on.pointerdown={if event.button == 0 { hand.press(event.id, place_of(event)) }}
+      on.pointermove={hand.move_to(event.id, place_of(event))}
+      on.pointerup={hand.release(event.id, place_of(event))}
+      on.pointercancel={hand.cancel(event.id)}
+      on.pointerleave={hand.cancel(event.id)}
     ></canvas>
   </div>
 }

@@ -1,13 +1,28 @@
-// The figures beside the plate.
+// The two lengths that the player compares.
+import ../rules/sketch { comparison, is_same_length, length_text }
 import ../state/session
+import ../state/showing
 
 pub view Readouts() {
+  live hidden = session.game.film_length()
+  live sketched = showing.sketch.map(film => film.length())
+  live is_same = @sketched is some(length) and is_same_length(length, @hidden)
+
   <dl class="readouts">
     <div>
-      <dt>"Hidden film"</dt><dd id="hidden-length">{session.game.film_length().to_fixed(2)}</dd>
+      <dt>"Hidden film"</dt>
+      <dd id="hidden-length" class="figure soapy">{length_text(@hidden)}</dd>
+      <dd>"grid steps long"</dd>
     </div>
-    <div>
-      <dt>"Peepholes left"</dt><dd id="peepholes-left">"{session.game.peepholes_left()}"</dd>
+    <div class.same={@is_same}>
+      <dt>"Your marks’ film"</dt>
+      if @sketched is some(length) {
+        <dd id="sketch-length" class="figure">{length_text(length)}</dd>
+        <dd id="comparison">{comparison(length, @hidden)}</dd>
+      } else {
+        <dd id="sketch-length" class="figure muted">"–"</dd>
+        <dd id="comparison">"Mark all {session.game.pin_count()} pins"</dd>
+      }
     </div>
   </dl>
 }

@@ -1,0 +1,33 @@
+// Gathers what there is to draw.
+import ../picture/scene { Scene }
+import ../rules/game { Game }
+import ../rules/rulers { rulers_for }
+import ../rules/sketch { sketch_of }
+import ./hand
+import ./session
+
+live sights = session.game.sights()
+live rulers = rulers_for(@sights)
+
+// The game as the stroke would leave it, unless that would be refused.
+live foreseen: Game? = some(session.game.after(hand.pending)) catch _ { none }
+
+// Marks follow the pointer while it's down, and so do their film and its length.
+live marked: Game = if hand.is_pressing
+    and @foreseen is some(game)
+    and hand.pending is [.., :mark(_)] {
+  game
+} else {
+  session.game
+}
+
+pub live sketch = sketch_of(@marked)
+
+// Only the move is previewed. A peephole mustn't show anything until it has been paid for.
+pub live scene = Scene {
+  sights: @sights,
+  rulers: @rulers,
+  marks: @marked.marks,
+  sketch: @sketch,
+  preview: if @foreseen is none { none } else { hand.pending.last() },
+}

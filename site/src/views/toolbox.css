@@ -1,0 +1,37 @@
+.toolbox {
+  display: grid;
+  grid-auto-columns: 1fr;
+  grid-auto-flow: column;
+  gap: 0.5rem;
+}
+
+button {
+  display: grid;
+  justify-items: center;
+  gap: 0.1rem;
+  padding: 0.8rem 0.25rem 0.65rem;
+  border: 1px solid var(--hairline);
+  border-radius: 14px;
+  background: var(--panel);
+  transition: background 120ms, border-color 120ms;
+}
+
+button:hover { background: rgb(255 255 255 / 0.08); }
+
+button[aria-pressed="true"] {
+  border-color: var(--tool);
+  background: color-mix(in srgb, var(--tool) 16%, transparent);
+  box-shadow: 0 0 0 1px var(--tool);
+}
+
+button :global(svg) {
+  width: 1.6rem;
+  height: 1.6rem;
+  margin-bottom: 0.2rem;
+  color: var(--tool);
+}
+
+small { color: var(--muted-foreground); }
+
+.scratch { --tool: #8fe3d6; }
+.mark { --tool: #ff8fa3; }
