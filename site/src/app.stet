@@ -1,7 +1,10 @@
 // A puzzle in which the player finds hidden pins, through a few peepholes onto a soap film.
+import widgets/dialog
+import ./state/session
 import ./views/plate { Plate }
 import ./views/readouts { Readouts }
 import ./views/toolbox { Toolbox }
+import ./views/verdict { Verdict, WipeButton }
 
 view Page() {
   <div class="bench dark">
@@ -10,8 +13,14 @@ view Page() {
       <Plate/>
       <aside>
         <Readouts/>
-        <Toolbox/>
+        if session.outcome is some(outcome) {
+          <Verdict outcome={outcome}/>
+        } else if not session.game.is_wiped {
+          <Toolbox/>
+          <WipeButton/>
+        }
       </aside>
     </main>
+    <dialog.ConfirmDialog/>
   </div>
 }

@@ -1,5 +1,5 @@
 // Steps for page tests, in the grid's units.
-import test_tabs { BrowserTab, TestColor, css, open_blank_tab }
+import test_tabs { BrowserTab, TestColor, css, open_blank_tab, wait }
 
 pub fn open_game(address: Str = "/") -> BrowserTab {
   tab = open_blank_tab()
@@ -56,4 +56,15 @@ pub fn look_at(tab: BrowserTab, x: F64, y: F64) -> Look {
 pub fn shows_near(tab: BrowserTab, x: F64, y: F64, wanted: Look) -> Bool {
   offsets = [(0.0, 0.0), (0.1, 0.0), (-0.1, 0.0), (0.0, 0.1), (0.0, -0.1)]
   offsets.any(((dx, dy)) => look_at(tab, x + dx, y + dy) == wanted)
+}
+
+pub const first_pins = [(0.0, 1.0), (7.0, 3.0), (2.0, 6.0)]
+
+pub fn wipe(tab: BrowserTab) {
+  tab.click("Wipe the paint away")
+  wait(2s)
+}
+
+pub fn stars(tab: BrowserTab) -> Text {
+  tab.attribute(css(".verdict .stars"), "aria-label") else ""
 }

@@ -16,6 +16,15 @@ pub fn Point.place(self) -> Vector { Vector { x: F64(@x), y: F64(@y) } }
 pub fn column_name(x: Line) -> Str { "ABCDEFGHI"[x..x + 1] }
 pub fn row_name(y: Line) -> Text { "{y + 1}" }
 
+pub fn Point.name(self) -> Text { "{column_name(@x)}{row_name(@y)}" }
+
+// A list for a sentence, such as "A2, C7 and H4".
+pub fn names_of(points: [Point]) -> Text {
+  names = points.map(point => point.name()).sorted()
+  if names.size < 2 { return names.join("") }
+  "{names[..names.size - 1].join(", ")} and {names[names.size - 1]}"
+}
+
 // This is none if the place is off the grid by half a step or more.
 pub fn nearest_point(place: Vector) -> Point? {
   Point {

@@ -4,12 +4,11 @@ import ./geometry { Segment, Vector }
 import ./grid { Point, Square }
 
 pub const radius = 0.6
-pub const pin_radius = 0.1
 
 // A peephole shows a piece of wall, a junction or nothing. It never shows a pin, since it's
 // scratched in the middle of a square and stops short of the corners.
 pub proof fn no_pin_shows(square: Square, pin: Point) {
-  claim square.center().distance_to(pin.place()) > radius + pin_radius
+  claim square.center().distance_to(pin.place()) > radius + 0.1
 
   offset = pin.place() - square.center()
   prove 0.49999 <= offset.x.abs() <= 9.0

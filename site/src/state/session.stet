@@ -1,4 +1,5 @@
 // The plate that's on the bench, and the game that's being played on it.
+import ../picture/motion { wipe_time }
 import ../rules/game { Game, Move, Refusal }
 import ../rules/plates { deal }
 
@@ -14,3 +15,13 @@ pub fn play(moves: [Move]) {
     return
   }
 }
+
+// This runs for as long as the squeegee does, so that the result isn't told before it's seen.
+pub action wipe() {
+  restart if running
+
+  play([:wipe])
+  await sleep(wipe_time)
+}
+
+pub live outcome = if wipe.running { none } else { @game.outcome() }

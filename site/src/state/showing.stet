@@ -1,6 +1,8 @@
 // Gathers what there is to draw.
+import ../picture/reveal { Bare }
 import ../picture/scene { Scene }
 import ../rules/game { Game }
+import ../rules/grid { places }
 import ../rules/rulers { rulers_for }
 import ../rules/sketch { sketch_of }
 import ./hand
@@ -23,6 +25,10 @@ live marked: Game = if hand.is_pressing
 
 pub live sketch = sketch_of(@marked)
 
+live bare = session.game.outcome().map(outcome => {
+  Bare { film: outcome.layout.film, pins: places(outcome.layout.pins) }
+})
+
 // Only the move is previewed. A peephole mustn't show anything until it has been paid for.
 pub live scene = Scene {
   sights: @sights,
@@ -30,4 +36,5 @@ pub live scene = Scene {
   marks: @marked.marks,
   sketch: @sketch,
   preview: if @foreseen is none { none } else { hand.pending.last() },
+  bare: @bare,
 }

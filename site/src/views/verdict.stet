@@ -1,0 +1,52 @@
+// The button that ends a game, and what's said afterward.
+import icons { Icon }
+import widgets/dialog
+import ../rules/game { Outcome }
+import ../rules/grid { names_of }
+import ../state/session
+import ./stars { Stars }
+
+pub action wipe_if_sure() {
+  skip if running
+
+  missing = session.game.marks_left()
+  if missing > 0 {
+    detail =
+      "You still have {missing.with_noun("pin", "pins")} to mark, and the paint won’t go back on."
+    if not await dialog.confirm("Wipe the paint already?", detail: detail, accept: "Wipe it") {
+      return
+    }
+  }
+
+  session.wipe()
+}
+
+pub view WipeButton() {
+  <button class="finish" class.primary={session.game.marks_left() == 0} on.click={wipe_if_sure()}>
+    <Icon name={icons.brush_cleaning}/>"Wipe the paint away"
+  </button>
+}
+
+pub view Verdict(outcome: Outcome) {
+  live pins = outcome.layout.pins
+
+  <section class="verdict" aria-label="Result">
+    <Stars count={outcome.stars}/>
+    if outcome.found == @pins.size {
+      <h2>"You found every pin"</h2>
+      <p id="score">{praise(session.game.peepholes_left())}</p>
+    } else {
+      <h2>"You found {outcome.found} of {@pins.size} pins"</h2>
+      <p id="score">
+        "You missed {names_of(@pins.filter(pin => not session.game.marks.has(pin)))}."
+      </p>
+    }
+    <p id="pins" class="muted">"The pins are at {names_of(@pins)}."</p>
+  </section>
+}
+
+table praise(spare_peepholes: Size) -> Text {
+  0    => "It took every peephole. Each one that you save earns another star."
+  1    => "You had a peephole to spare. Two would earn the third star."
+  else => "You had {spare_peepholes} peepholes to spare."
+}

@@ -1,0 +1,62 @@
+// These play plate 1, whose pins are at A2, C7 and H4.
+import test_tabs { css, wait }
+import ../player { color, first_pins, look_at, mark, open_game, press, stars, text_of, wipe }
+
+with test_tabs
+
+test "the right marks win, with more stars for fewer peepholes" {
+  (scratches, expected, words) = each(
+    (1, "3 of 3 stars", "You had 2 peepholes to spare."),
+    (2, "2 of 3 stars", "You had a peephole to spare. Two would earn the third star."),
+    (3, "1 of 3 stars", "It took every peephole. Each one that you save earns another star."),
+  )
+  tab = open_game()
+  for i in 0..scratches { press(tab, 4.5 + F64(i), 6.5) }
+  mark(tab, first_pins)
+  wipe(tab)
+  expect text_of(tab, ".verdict h2") == "You found every pin"
+  expect stars(tab) == expected and text_of(tab, "#score") == words
+}
+
+test "wiping shows the whole film and its pins, and then tells what was missed" {
+  tab = open_game()
+  mark(tab, [(0.0, 1.0), (7.0, 4.0), (2.0, 6.0)])
+  tab.click("Wipe the paint away")
+  wait(500ms)
+  expect look_at(tab, 7.5, 7.5) == :paint and tab.count(css(".verdict")) == 0
+  wait(2s)
+  expect text_of(tab, ".verdict h2, .verdict p")
+    == "You found 2 of 3 pins|You missed H4.|The pins are at A2, C7 and H4."
+  expect stars(tab) == "0 of 3 stars"
+  expect look_at(tab, 8.7, 8.7) == :glass and look_at(tab, 4.831, 3.469) == :film
+  expect look_at(tab, 7.16, 4.0) == :mark and look_at(tab, 2.16, 6.0) != :mark
+
+  // The missed pin is brass, and only a pin that was found has a green ring.
+  expect color(tab, 7.0, 3.0).r > color(tab, 7.0, 3.0).b + 80
+  expect color(tab, 2.0, 6.3).g > 200 and color(tab, 7.0, 3.3).g < 90
+}
+
+test "wiping with pins unmarked asks first" {
+  tab = open_game()
+  mark(tab, [(0.0, 1.0)])
+  tab.click("Wipe the paint away")
+  expect tab.is_visible("You still have 2 pins to mark, and the paint won’t go back on.")
+  tab.click("Cancel")
+  wait(2s)
+  expect look_at(tab, 7.5, 7.5) == :paint
+  tab.click("Wipe the paint away")
+  tab.click("Wipe it")
+  wait(2s)
+  expect text_of(tab, "#score") == "You missed C7 and H4."
+}
+
+test "a mark can't be moved onto a pin while the paint is coming off" {
+  tab = open_game()
+  mark(tab, [(0.0, 1.0), (7.0, 3.0), (2.0, 7.0)])
+  tab.click("Wipe the paint away")
+  wait(750ms)
+  press(tab, 2.0, 7.0)
+  press(tab, 2.0, 6.0)
+  wait(2s)
+  expect text_of(tab, "#score") == "You missed C7."
+}
