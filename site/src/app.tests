@@ -111,3 +111,27 @@ test "a right click scratches nothing" {
   tab.right_click(css("canvas"))
   expect text_of(tab, "#peepholes-left") == "3"
 }
+
+test "a fork that's slid to where two rulers cross draws the third wall, and costs nothing" {
+  tab = open_game()
+  press(tab, 4.5, 3.5)
+  tab.click(css("#tool-fork"))
+  drag(tab, (4.0, 5.4), (2.7, 4.05))
+  point(tab, 7.0, 7.0)
+  wait(1s)
+  expect look_at(tab, 2.331, 4.969) == :fork and text_of(tab, "#peepholes-left") == "2"
+  press(tab, 2.663, 3.937)
+  point(tab, 7.0, 0.0)
+  wait(1s)
+  expect look_at(tab, 2.331, 4.969) == :paint
+}
+
+test "a press on a fork's ring marks it, even with the scratching tool" {
+  tab = open_game()
+  press(tab, 4.5, 3.5)
+  tab.click(css("#tool-fork"))
+  press(tab, 2.6, 3.9)
+  tab.click(css("#tool-scratch"))
+  press(tab, 2.1, 6.1)
+  expect text_of(tab, "#peepholes-left, #marks-left") == "2|2"
+}

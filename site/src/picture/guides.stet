@@ -1,10 +1,12 @@
 // What the player lays on the paint to reason with.
 import browser
-import ../rules/geometry { Segment, Vector }
+import ../rules/forks { Fork }
+import ../rules/geometry { Segment, Turn, Vector }
 import ../rules/rulers { Ruler, grazed_points }
-import ./pen { Pen, draw_lines, draw_ring, trace_polygon }
+import ./pen { Pen, draw_disc, draw_label, draw_lines, draw_ring, trace_polygon }
 
 pub const ruler_ink = "#a85a00"
+const fork_ink = "#2f5be0"
 const ruler_width = 0.19
 
 // A ruler slides out both ways from where its wall was seen, and has got as far as `reach`.
@@ -35,6 +37,26 @@ pub fn draw_ruler(pen: Pen, ruler: Ruler) {
 
   draw_lines(pen, ticks, "rgb(168 90 0 / 0.55)", 0.011)
   draw_lines(pen, [edge], ruler_ink, 0.022)
+}
+
+pub fn draw_fork(pen: Pen, fork: Fork, opacity: F64) {
+  pen.global_alpha = opacity
+  draw_disc(pen, fork.at, 0.3, "rgb(47 91 224 / 0.2)")
+  draw_ring(pen, fork.at, 0.3, fork_ink, 0.016)
+  draw_lines(pen, fork.arms(), fork_ink, 0.028)
+  stem = Segment { from: fork.at, to: fork.at - fork.heading * 0.3 }
+  prongs = Turn.all.map(turn => Segment {
+    from: fork.at,
+    to: fork.at + fork.heading.turned_60(turn) * 0.3,
+  })
+
+  draw_lines(pen, prongs + [stem], fork_ink, 0.06)
+
+  // The label is set to one side, since the ruler runs on between the arms.
+  aside = fork.heading + fork.heading.turned_60(:clockwise)
+  draw_label(pen, "120°", fork.at + aside * 0.36, 0.18, fork_ink)
+  draw_rings(pen, fork.arms(), fork_ink)
+  pen.global_alpha = 1
 }
 
 // Rings the grid points that the lines graze. A ring is hollow, so that a near miss can be seen.

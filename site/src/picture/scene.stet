@@ -1,11 +1,12 @@
 // Draws the whole plate, frame after frame.
 import browser
 import ../rules/film { Film }
+import ../rules/forks { Fork }
 import ../rules/game { Move }
 import ../rules/grid { Point }
 import ../rules/peephole { Sight }
 import ../rules/rulers { Ruler }
-import ./guides { draw_rings, draw_ruler, ruler_ink, slid_out }
+import ./guides { draw_fork, draw_rings, draw_ruler, ruler_ink, slid_out }
 import ./holes { Hole, draw_holes }
 import ./marks { draw_mark, draw_preview, draw_sketch }
 import ./motion { Motion }
@@ -17,6 +18,8 @@ import ./surfaces { Surfaces, lay }
 pub data Scene {
   sights: List<Sight>,
   rulers: List<Ruler>,
+  forks: List<Fork>,
+  ghost_fork: Fork?,
   marks: List<Point>,
   sketch: Film?,
   preview: Move?,
@@ -63,6 +66,8 @@ fn draw_painted(pen: Pen, scene: Scene, motion: Motion, surfaces: Surfaces) {
   for ruler in rulers { draw_ruler(pen, ruler) }
   holes = scene.sights.map(sight => Hole { sight, openness: motion.openness(sight.square) })
   draw_holes(pen, holes, surfaces.glass, motion.seconds)
+  for fork in scene.forks { draw_fork(pen, fork, 1.0) }
+  if scene.ghost_fork is some(fork) { draw_fork(pen, fork, 0.45) }
   draw_rings(pen, rulers.map(ruler => ruler.span), ruler_ink)
   if scene.sketch is some(film) { draw_sketch(pen, film) }
   for point in scene.marks { draw_mark(pen, point) }

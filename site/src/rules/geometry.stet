@@ -46,3 +46,11 @@ pub fn Segment.distance_to(self, place: Vector) -> F64 { @nearest_to(place).dist
 pub fn Segment.other_end(self, end: Vector) -> Vector? {
   if end == @from { @to } else if end == @to { @from } else { none }
 }
+
+// Where two segments cross. It's none if they're parallel, or one stops short.
+pub fn Segment.crossing(self, other: Segment) -> Vector? {
+  slant = @direction().cross(other.direction())
+  if slant.abs() < 1e-6 { return none }
+  place = @at((other.from - @from).cross(other.direction()) / slant)
+  if @distance_to(place) < 1e-6 and other.distance_to(place) < 1e-6 { place } else { none }
+}

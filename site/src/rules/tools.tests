@@ -1,4 +1,4 @@
-import ./grid { Point, Square }
+import ./grid { Square }
 import ./plates { deal }
 
 fn drag(x: F64, y: F64, to_x: F64, to_y: F64) -> Stroke {
@@ -9,8 +9,8 @@ fn tap(x: F64, y: F64) -> Stroke { drag(x, y, x, y) }
 
 const first = Point { x: 4, y: 1 }
 const second = Point { x: 5, y: 1 }
+const ringed = [Point { x: 0, y: 1 }]
 
-// The ruler of plate 1's head start rings the point (0, 1).
 fn marked_game() -> Game {
   var game = Game(deal(1))
   game.play(:mark(first))
@@ -20,21 +20,22 @@ fn marked_game() -> Game {
 
 test "a scratch goes where the stroke ends, and nowhere if that's off the grid" {
   game = marked_game()
-  expect moves_for(:scratch, drag(6.5, 6.5, 7.1, 5.9), game) == [:scratch(Square { x: 7, y: 5 })]
-  expect moves_for(:scratch, drag(6.5, 6.5, 8.1, 5.9), game).is_empty()
+  expect moves_for(:scratch, drag(6.5, 6.5, 7.1, 5.9), game, ringed)
+    == [:scratch(Square { x: 7, y: 5 })]
+  expect moves_for(:scratch, drag(6.5, 6.5, 8.1, 5.9), game, ringed).is_empty()
 }
 
 test "a press on a ring or a mark never costs a peephole" {
   game = marked_game()
-  expect moves_for(:scratch, tap(0.1, 1.1), game) == [:mark(Point { x: 0, y: 1 })]
-  expect moves_for(:scratch, tap(4.1, 1.1), game) == [:unmark(first)]
-  expect moves_for(:scratch, tap(0.3, 1.3), game) == [:scratch(Square { x: 0, y: 1 })]
+  expect moves_for(:scratch, tap(0.1, 1.1), game, ringed) == [:mark(Point { x: 0, y: 1 })]
+  expect moves_for(:scratch, tap(4.1, 1.1), game, ringed) == [:unmark(first)]
+  expect moves_for(:scratch, tap(0.3, 1.3), game, ringed) == [:scratch(Square { x: 0, y: 1 })]
 }
 
 test "a mark is dragged to a free point, but not onto another or off the plate" {
   game = marked_game()
-  expect moves_for(:mark, drag(4.0, 1.0, 7.6, 8.4), game)
+  expect moves_for(:mark, drag(4.0, 1.0, 7.6, 8.4), game, ringed)
     == [:unmark(first), :mark(Point { x: 8, y: 8 })]
-  expect moves_for(:mark, drag(4.0, 1.0, 5.0, 1.0), game) == [:mark(second)]
-  expect moves_for(:mark, drag(4.0, 1.0, 4.0, -0.6), game).is_empty()
+  expect moves_for(:mark, drag(4.0, 1.0, 5.0, 1.0), game, ringed) == [:mark(second)]
+  expect moves_for(:mark, drag(4.0, 1.0, 4.0, -0.6), game, ringed).is_empty()
 }

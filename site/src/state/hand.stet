@@ -1,10 +1,19 @@
 // The tool that the player holds, and the stroke that they're making with it.
+import ../rules/forks { Fork, forks_after, still_riding }
 import ../rules/game { Move }
 import ../rules/geometry { Vector }
-import ../rules/tools { Stroke, Tool, moves_for }
+import ../rules/rulers { grazed_points }
+import ../rules/stroke { Stroke }
+import ../rules/tools { Tool, moves_for }
 import ./session
 
 pub var tool = Tool.scratch
+
+var placed_forks: List<Fork> = []
+pub live forks = still_riding(@placed_forks, session.rulers)
+
+pub live ringed =
+  grazed_points(session.rulers.map(ruler => ruler.span) + @forks.flat_map(fork => fork.arms()))
 
 // Where the pointer is, if it's over the plate.
 var aim: Vector? = none
@@ -16,7 +25,14 @@ var grip: Grip? = none
 live stroke: Stroke? = @aim.map(to => Stroke { from: @grip?.from else to, to })
 
 // What would happen if the stroke ended now.
-pub live pending: List<Move> = @stroke.map(it => moves_for(@tool, it, session.game)) else []
+pub live pending: List<Move> =
+  @stroke.map(it => moves_for(@tool, it, session.game, @ringed)) else []
+
+pub live pending_forks: List<Fork> = match @stroke {
+  some(stroke) if @tool == :fork => forks_after(@forks, session.rulers, stroke)
+  else => @forks
+}
+
 pub live is_pressing = @grip is not none
 
 pub fn choose(chosen: Tool) {
@@ -37,6 +53,7 @@ pub fn move_to(pointer: Int, place: Vector) {
 pub fn release(pointer: Int, place: Vector) {
   if @grip?.pointer != pointer { return }
   @aim = place
+  @placed_forks = @pending_forks
   session.play(@pending)
   let_go()
 }

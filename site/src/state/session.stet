@@ -2,8 +2,11 @@
 import ../picture/motion { wipe_time }
 import ../rules/game { Game, Move, Refusal }
 import ../rules/plates { deal }
+import ../rules/rulers { rulers_for }
 
 pub var game = Game(deal(1))
+pub live sights = @game.sights()
+pub live rulers = rulers_for(@sights)
 
 // Why the last move was refused, if it was.
 pub var refusal: Refusal? = none

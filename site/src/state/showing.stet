@@ -3,13 +3,9 @@ import ../picture/reveal { Bare }
 import ../picture/scene { Scene }
 import ../rules/game { Game }
 import ../rules/grid { places }
-import ../rules/rulers { rulers_for }
 import ../rules/sketch { sketch_of }
 import ./hand
 import ./session
-
-live sights = session.game.sights()
-live rulers = rulers_for(@sights)
 
 // The game as the stroke would leave it, unless that would be refused.
 live foreseen: Game? = some(session.game.after(hand.pending)) catch _ { none }
@@ -31,8 +27,14 @@ live bare = session.game.outcome().map(outcome => {
 
 // Only the move is previewed. A peephole mustn't show anything until it has been paid for.
 pub live scene = Scene {
-  sights: @sights,
-  rulers: @rulers,
+  sights: session.sights,
+  rulers: session.rulers,
+  forks: if hand.is_pressing { hand.pending_forks } else { hand.forks },
+  ghost_fork: if hand.is_pressing {
+    none
+  } else {
+    hand.pending_forks.first_where(fork => not hand.forks.has(fork))
+  },
   marks: @marked.marks,
   sketch: @sketch,
   preview: if @foreseen is none { none } else { hand.pending.last() },

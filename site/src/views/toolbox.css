@@ -34,4 +34,5 @@ button :global(svg) {
 small { color: var(--muted-foreground); }
 
 .scratch { --tool: #8fe3d6; }
+.fork { --tool: #93b1ff; }
 .mark { --tool: #ff8fa3; }

@@ -9,6 +9,7 @@ pub view Toolbox() {
     <ToolButton tool={:scratch} label="Scratch" icon={icons.circle_dashed}>
       <span id="peepholes-left">"{session.game.peepholes_left()}"</span> " left"
     </ToolButton>
+    <ToolButton tool={:fork} label="Fork" icon={icons.split}>"Try 120°"</ToolButton>
     <ToolButton tool={:mark} label="Mark" icon={icons.circle_x}>
       <span id="marks-left">"{session.game.marks_left()}"</span> " left"
     </ToolButton>

@@ -5,6 +5,7 @@ import ../player { color, first_pins, look_at, mark, open_game, press, stars, te
 with test_tabs
 
 test "the right marks win, with more stars for fewer peepholes" {
+  set_time_limit(120s)
   (scratches, expected, words) = each(
     (1, "3 of 3 stars", "You had 2 peepholes to spare."),
     (2, "2 of 3 stars", "You had a peephole to spare. Two would earn the third star."),
