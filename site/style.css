@@ -25,25 +25,6 @@ body {
   background: none;
 }
 
-.bench > header {
-  display: flex;
-  align-items: center;
-  gap: 0.5rem;
-  height: 4.75rem;
-}
-
-h1 {
-  margin: 0 auto 0 0;
-  font-size: 1.75rem;
-  font-weight: 500;
-}
-
-h1 span {
-  background: var(--sheen) text;
-  color: transparent;
-  font-style: italic;
-}
-
 main {
   display: grid;
   grid-template-columns: var(--plate-size) 1fr;

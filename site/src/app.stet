@@ -1,6 +1,7 @@
 // A puzzle in which the player finds hidden pins, through a few peepholes onto a soap film.
 import widgets/dialog
 import ./state/session
+import ./views/header { Header }
 import ./views/plate { Plate }
 import ./views/readouts { Readouts }
 import ./views/toolbox { Toolbox }
@@ -8,7 +9,7 @@ import ./views/verdict { Verdict, WipeButton }
 
 view Page() {
   <div class="bench dark">
-    <header><h1>"Peepholes " <span>"on a Soap Film"</span></h1></header>
+    <Header/>
     <main>
       <Plate/>
       <aside>

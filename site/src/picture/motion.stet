@@ -14,7 +14,10 @@ pub type Motion {
   wipe_age: F64 = 0.0,
 }
 
-pub fn Motion.new() -> Motion { Motion {} }
+// A plate that was wiped on an earlier visit isn't wiped again.
+pub fn Motion.new(is_wiped: Bool = false) -> Motion {
+  Motion { wipe_age: if is_wiped { F64.infinity() } else { 0.0 } }
+}
 
 pub fn Motion.advance(edit self, open: [Square], is_wiped: Bool, seconds: F64) {
   @seconds += seconds

@@ -16,6 +16,7 @@ import ./surfaces { Surfaces, lay }
 
 // All that there is to draw.
 pub data Scene {
+  number: Int,
   sights: List<Sight>,
   rulers: List<Ruler>,
   forks: List<Fork>,
@@ -28,7 +29,7 @@ pub data Scene {
 
 pub fn animate(canvas: HTMLCanvasElement, current_scene: fn() -> Scene) {
   pen = canvas.get_context("2d") else return
-  var surfaces = Surfaces(1), motion = Motion()
+  var surfaces = Surfaces(1), motion = Motion(is_wiped: false), number = 0
   var last_frame = await Window.next_frame()
   loop {
     pixels = (F64(canvas.client_width) * window.device_pixel_ratio).round().to_int_clamped(1, 2400)
@@ -40,6 +41,8 @@ pub fn animate(canvas: HTMLCanvasElement, current_scene: fn() -> Scene) {
 
     now = await Window.next_frame()
     scene = current_scene()
+    if scene.number != number { motion = Motion(is_wiped: scene.bare is not none) }
+    number = scene.number
     open = scene.sights.map(sight => sight.square)
     motion.advance(open, scene.bare is not none, (now - last_frame) / 1000.0)
     last_frame = now

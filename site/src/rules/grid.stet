@@ -1,4 +1,5 @@
 // The grid that's ruled on every plate. Pins stand on its points, and peepholes go in its squares.
+import json { Json }
 import ./geometry { Segment, Vector }
 
 pub const squares_across = 8
@@ -9,6 +10,7 @@ pub const plate_width = F64(squares_across) + 2.0 * margin
 
 pub type Line = Int where 0 <= it <= squares_across
 pub data Point { x: Line, y: Line }
+pub Point is Json
 
 pub fn Point.place(self) -> Vector { Vector { x: F64(@x), y: F64(@y) } }
 
@@ -47,6 +49,7 @@ pub fn places(points: [Point]) -> List<Vector> { points.map(point => point.place
 // A square has the numbers of the point at its top left corner.
 pub type Gap = Int where 0 <= it < squares_across
 pub data Square { x: Gap, y: Gap }
+pub Square is Json
 
 pub fn Square.center(self) -> Vector { Vector { x: F64(@x) + 0.5, y: F64(@y) + 0.5 } }
 

@@ -59,3 +59,18 @@ test "no two plates are alike" {
   pin_sets = List.filled_by(100, i => deal(i + 1).layout.pins.map(pin => (pin.x, pin.y)).sorted())
   expect Set.of(pin_sets).size == 100
 }
+
+// Saved games and links name a plate by its number, so a change to the dealing would spoil them.
+test "the plates are the ones that people have played" {
+  set_time_limit(120s)
+  var checksum = 0
+  for number in 1..=100 {
+    plate = deal(number)
+    start = plate.head_start.map(square => square.x * 8 + square.y) else 64
+    for part in plate.layout.pins.map(pin => pin.x * 9 + pin.y) + [start] {
+      checksum = (checksum * 81 + part) % 1_000_000_007
+    }
+  }
+
+  expect checksum == 500_781_105
+}

@@ -35,6 +35,13 @@ pub live pending_forks: List<Fork> = match @stroke {
 
 pub live is_pressing = @grip is not none
 
+task start_afresh {
+  restart on session.number
+
+  @placed_forks = []
+  choose(:scratch)
+}
+
 pub fn choose(chosen: Tool) {
   @tool = chosen
   let_go()

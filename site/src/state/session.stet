@@ -1,22 +1,38 @@
 // The plate that's on the bench, and the game that's being played on it.
+import router
+import storage
 import ../picture/motion { wipe_time }
-import ../rules/game { Game, Move, Refusal }
-import ../rules/plates { deal }
+import ../rules/game { Move, Refusal }
+import ../rules/plates { PlateNumber, deal }
+import ../rules/progress { Progress }
 import ../rules/rulers { rulers_for }
 
-pub var game = Game(deal(1))
+live saved = storage.slot("peepholes", Progress())
+pub live progress = @saved.value
+
+// The address names the plate, so that it can be sent to a friend. Without one, the page takes up
+// where it was left. That's read once, or another tab's moves would change the plate in this one.
+var opening_number = @progress.last_played
+pub live number: PlateNumber = number_in_address() else @opening_number
+
+fn number_in_address() -> PlateNumber? { PlateNumber.of(try (try router.query("plate")).to_int()) }
+
+pub fn open(wanted: Int) { router.push("?plate={wanted}") }
+
+live plate = deal(@number)
+pub live game = @progress.game(@number, @plate)
 pub live sights = @game.sights()
 pub live rulers = rulers_for(@sights)
+pub live outcome = if wipe.running { none } else { @game.outcome() }
 
 // Why the last move was refused, if it was.
 pub var refusal: Refusal? = none
 
 pub fn play(moves: [Move]) {
   @refusal = none
-  @game = @game.after(moves) catch reason {
-    @refusal = reason
-    return
-  }
+  if moves.is_empty() { return }
+  (this_number, this_plate) = (@number, @plate)
+  @saved.change(it => it.play(this_number, this_plate, moves)) catch reason { @refusal = reason }
 }
 
 // This runs for as long as the squeegee does, so that the result isn't told before it's seen.
@@ -27,4 +43,9 @@ pub action wipe() {
   await sleep(wipe_time)
 }
 
-pub live outcome = if wipe.running { none } else { @game.outcome() }
+task start_afresh {
+  restart on @number
+
+  @refusal = none
+  wipe.stop()
+}

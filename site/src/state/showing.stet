@@ -27,6 +27,7 @@ live bare = session.game.outcome().map(outcome => {
 
 // Only the move is previewed. A peephole mustn't show anything until it has been paid for.
 pub live scene = Scene {
+  number: session.number,
   sights: session.sights,
   rulers: session.rulers,
   forks: if hand.is_pressing { hand.pending_forks } else { hand.forks },

@@ -9,6 +9,7 @@ import ./stars { Stars }
 pub action wipe_if_sure() {
   skip if running
 
+  number = session.number
   missing = session.game.marks_left()
   if missing > 0 {
     detail =
@@ -18,7 +19,8 @@ pub action wipe_if_sure() {
     }
   }
 
-  session.wipe()
+  // The browser's Back button can change the plate while the question is open.
+  if session.number == number { session.wipe() }
 }
 
 pub view WipeButton() {
@@ -43,6 +45,13 @@ pub view Verdict(outcome: Outcome) {
     }
     <p id="pins" class="muted">"The pins are at {names_of(@pins)}."</p>
   </section>
+  if session.progress.next_painted(session.number) is some(next) {
+    <button class="finish primary" on.click={session.open(next)}>
+      "On to plate {next}"<Icon name={icons.arrow_right}/>
+    </button>
+  } else {
+    <p class="alert success">"That’s all hundred plates wiped clean."</p>
+  }
 }
 
 table praise(spare_peepholes: Size) -> Text {

@@ -1,0 +1,81 @@
+import test_tabs { css, wait }
+import ../player { first_pins, look_at, mark, open_game, press, stars, text_of, wipe }
+
+with test_tabs
+
+test "a reload keeps the peepholes and marks, and then the result" {
+  tab = open_game()
+  press(tab, 2.5, 3.5)
+  mark(tab, first_pins)
+  tab.reload()
+  wait(1s)
+  expect text_of(tab, "#sketch-length, #peepholes-left") == "10.57|2"
+  expect look_at(tab, 2.7, 3.3) == :glass
+  wipe(tab)
+  tab.reload()
+  wait(600ms)
+  expect stars(tab) == "3 of 3 stars" and look_at(tab, 8.7, 8.7) == :glass
+}
+
+test "each plate keeps its own game, and the page comes back to the last one played" {
+  tab = open_game()
+  expect tab.is_disabled("Previous plate")
+  mark(tab, first_pins)
+  wipe(tab)
+  tab.click("On to plate 2")
+  wait(1s)
+  expect text_of(tab, "#peepholes-left, #marks-left") == "3|3" and look_at(tab, 8.7, 8.7) == :paint
+  press(tab, 0.5, 7.5)
+  expect text_of(tab, "#peepholes-left") == "2"
+  tab.back()
+  expect stars(tab) == "3 of 3 stars"
+  tab.reload()
+  expect text_of(tab, ".current strong, #peepholes-left") == "Plate 2|2"
+}
+
+test "a link opens its plate, which can be won" {
+  tab = open_game("/?plate=26")
+  expect text_of(tab, ".current > *, #peepholes-left, #marks-left") == "Plate 26|Four pins|4|4"
+  mark(tab, [(6.0, 1.0), (1.0, 3.0), (3.0, 8.0), (8.0, 7.0)])
+  expect text_of(tab, "#comparison") == "Same length"
+  wipe(tab)
+  expect text_of(tab, "#pins") == "The pins are at B4, D9, G2 and I8."
+}
+
+test "a link to no plate opens the first" {
+  tab = open_game(each("/?plate=0", "/?plate=101", "/?plate=soap"))
+  expect text_of(tab, ".current strong") == "Plate 1"
+}
+
+test "two tabs share one allowance of peepholes, and each stays on its own plate" {
+  (first, second) = (open_game(), open_game())
+  for i, x in [4.5, 5.5, 6.5, 7.5] {
+    press(if i % 2 == 0 { first } else { second }, x, 6.5)
+  }
+
+  wait(1s)
+  expect text_of(first, "#peepholes-left") == "0" and text_of(second, "#peepholes-left") == "0"
+  expect look_at(second, 6.5, 6.5) == :glass and look_at(second, 7.5, 6.5) == :paint
+  second.click("Next plate")
+  press(second, 0.5, 7.5)
+  wait(1s)
+  expect text_of(first, ".current strong") == "Plate 1"
+}
+
+test "going Back while asked about wiping doesn't wipe the other plate" {
+  tab = open_game()
+  tab.click("Next plate")
+  tab.click("Wipe the paint away")
+  tab.back()
+  if tab.is_visible("Wipe it") { tab.click("Wipe it") }
+  wait(2s)
+  expect text_of(tab, ".current strong") == "Plate 1" and tab.count(css(".verdict")) == 0
+}
+
+test "the game can be played when nothing can be saved" {
+  tab = open_game()
+  tab.set_storage_full(true)
+  press(tab, 2.5, 3.5)
+  press(tab, 5.5, 5.5)
+  expect text_of(tab, "#peepholes-left") == "1"
+}

@@ -1,0 +1,29 @@
+// The title, and the way to the other plates.
+import icons { Icon }
+import ../rules/plates { level_of, plate_count }
+import ../state/session
+
+pub view Header() {
+  <header>
+    <h1>"Peepholes " <span>"on a Soap Film"</span></h1>
+    <nav aria-label="Plates">
+      <Step to={session.number - 1} label="Previous plate" icon={icons.chevron_left}/>
+      <p class="current">
+        <strong>"Plate {session.number}"</strong>
+        <small>{level_of(session.number).title}</small>
+      </p>
+      <Step to={session.number + 1} label="Next plate" icon={icons.chevron_right}/>
+    </nav>
+  </header>
+}
+
+view Step(to: Int, label: Str, icon: icons.Drawing) {
+  <button
+    class="ghost icon"
+    aria-label={label}
+    disabled={not (1 <= to <= plate_count)}
+    on.click={session.open(to)}
+  >
+    <Icon name={icon}/>
+  </button>
+}
