@@ -2,7 +2,7 @@
 import json { Json }
 import ./game { Game, Move, Refusal }
 import ./grid { Point, Square }
-import ./plates { Plate, PlateNumber, plate_count }
+import ./plates { Level, Plate, PlateNumber, level_of, plate_count }
 
 data Attempt { scratched: List<Square> = [], marks: List<Point> = [], is_wiped: Bool = false }
 Attempt is Json
@@ -39,6 +39,8 @@ pub fn Progress.play(edit self, number: PlateNumber, plate: Plate, moves: [Move]
 
 pub fn Progress.is_wiped(self, number: Int) -> Bool { @attempts.get(number)?.is_wiped else false }
 
+pub fn Progress.wiped_count(self) -> Size { @attempts.count((_, attempt) => attempt.is_wiped) }
+
 // The next plate that still has its paint, going on from the last plate to the first.
 pub fn Progress.next_painted(self, after: PlateNumber) -> PlateNumber? {
   for step in 1..plate_count {
@@ -47,4 +49,10 @@ pub fn Progress.next_painted(self, after: PlateNumber) -> PlateNumber? {
   }
 
   none
+}
+
+// The first plate of the level above that still has its paint.
+pub fn Progress.next_harder(self, than: PlateNumber) -> PlateNumber? {
+  level = try Level.all.get(Int(level_of(than)) + 1)
+  level.numbers().first_where(number => not @is_wiped(number))
 }

@@ -28,3 +28,10 @@ test "the next plate skips those that are done, and wraps round" {
   for number in 1..=100 { progress.attempts[number] = Attempt { is_wiped: true } }
   expect progress.next_painted(50) is none
 }
+
+test "a harder plate is the next level's first that isn't done" {
+  var progress = Progress()
+  progress.attempts[26] = Attempt { is_wiped: true }
+  expect progress.next_harder(25) == 27 and progress.next_harder(26) == 51
+  expect progress.next_harder(76) is none
+}

@@ -35,9 +35,13 @@ pub live pending_forks: List<Fork> = match @stroke {
 
 pub live is_pressing = @grip is not none
 
-task start_afresh {
+task follow_plate {
   restart on session.number
 
+  start_afresh()
+}
+
+pub fn start_afresh() {
   @placed_forks = []
   choose(:scratch)
 }

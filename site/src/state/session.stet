@@ -35,6 +35,11 @@ pub fn play(moves: [Move]) {
   @saved.change(it => it.play(this_number, this_plate, moves)) catch reason { @refusal = reason }
 }
 
+pub fn repaint_all() {
+  @saved.set(Progress())
+  @refusal = none
+}
+
 // This runs for as long as the squeegee does, so that the result isn't told before it's seen.
 pub action wipe() {
   restart if running

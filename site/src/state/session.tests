@@ -35,7 +35,8 @@ test "each plate keeps its own game, and the page comes back to the last one pla
 
 test "a link opens its plate, which can be won" {
   tab = open_game("/?plate=26")
-  expect text_of(tab, ".current > *, #peepholes-left, #marks-left") == "Plate 26|Four pins|4|4"
+  expect text_of(tab, ".current strong, .current small, #peepholes-left, #marks-left")
+    == "Plate 26|Four pins|4|4"
   mark(tab, [(6.0, 1.0), (1.0, 3.0), (3.0, 8.0), (8.0, 7.0)])
   expect text_of(tab, "#comparison") == "Same length"
   wipe(tab)

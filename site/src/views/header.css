@@ -25,12 +25,7 @@ nav {
 }
 
 .current {
-  display: flex;
   flex: 1;
-  align-items: baseline;
-  justify-content: center;
-  gap: 0.5rem;
-  margin: 0;
   white-space: nowrap;
 }
 

@@ -52,6 +52,9 @@ pub view Verdict(outcome: Outcome) {
   } else {
     <p class="alert success">"That’s all hundred plates wiped clean."</p>
   }
+  if outcome.stars > 0 and session.progress.next_harder(session.number) is some(harder) {
+    <button on.click={session.open(harder)}>"Try a harder one"</button>
+  }
 }
 
 table praise(spare_peepholes: Size) -> Text {

@@ -61,3 +61,11 @@ test "a mark can't be moved onto a pin while the paint is coming off" {
   wait(2s)
   expect text_of(tab, "#score") == "You missed C7."
 }
+
+test "a win offers a harder plate" {
+  tab = open_game()
+  mark(tab, first_pins)
+  wipe(tab)
+  tab.click("Try a harder one")
+  expect text_of(tab, ".current strong") == "Plate 26"
+}

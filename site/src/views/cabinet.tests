@@ -1,0 +1,46 @@
+import test_tabs { css, wait }
+import ../player { first_pins, look_at, mark, open_game, press, text_of, wipe }
+
+with test_tabs
+
+test "only a plate that's been wiped shows its film and its stars" {
+  tab = open_game()
+  for x in [4.5, 5.5] { press(tab, x, 6.5) }
+  mark(tab, first_pins)
+  wipe(tab)
+  tab.click("Next plate")
+  press(tab, 0.5, 7.5)
+  tab.click(css(".current"))
+  expect tab.count(css(".tile")) == 25 and tab.count(css(".thumbnail")) == 1
+  expect tab.attribute(css("#plate-1 .stars"), "aria-label") == "2 of 3 stars"
+  expect tab.count(css("#plate-1 line")) == 3
+  expect tab.count(css(`#plate-1 circle[cx="7"][cy="3"]`)) == 1
+  expect text_of(tab, "#wiped-count") == "1 of 100 wiped"
+}
+
+test "a plate of another level is chosen, and has what the level promised" {
+  (level, number, counts) = each(("Five pins", 51, "5|5"), ("In the dark", 100, "7|5"))
+  tab = open_game()
+  tab.click(css(".current"))
+  tab.click(level)
+  tab.click(css("#plate-{number}"))
+  expect tab.count(css("dialog")) == 0 and text_of(tab, ".current strong") == "Plate {number}"
+  expect text_of(tab, "#peepholes-left, #marks-left") == counts
+  expect tab.is_disabled("Next plate") == (number == 100)
+}
+
+test "repainting asks first, and then starts every plate again" {
+  tab = open_game()
+  mark(tab, first_pins)
+  wipe(tab)
+  tab.click(css(".current"))
+  tab.click("Repaint every plate")
+  tab.click("Cancel")
+  expect text_of(tab, "#wiped-count") == "1 of 100 wiped"
+  tab.click("Repaint every plate")
+  tab.click("Repaint")
+  expect text_of(tab, "#wiped-count") == "0 of 100 wiped"
+  tab.click("Close")
+  wait(1s)
+  expect text_of(tab, "#marks-left") == "3" and look_at(tab, 8.7, 8.7) == :paint
+}
