@@ -1,6 +1,7 @@
 // A puzzle in which the player finds hidden pins, through a few peepholes onto a soap film.
 import widgets/dialog
 import ./state/session
+import ./views/coach { Coach }
 import ./views/header { Header }
 import ./views/plate { Plate }
 import ./views/readouts { Readouts }
@@ -18,6 +19,7 @@ view Page() {
           <Verdict outcome={outcome}/>
         } else if not session.game.is_wiped {
           <Toolbox/>
+          <Coach/>
           <WipeButton/>
         }
       </aside>

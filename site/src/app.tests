@@ -1,7 +1,9 @@
 // Plate 1 has pins at (0, 1), (7, 3) and (2, 6), and its junction is at (2.663, 3.937). Its head
 // start is the square whose center is (1.5, 2.5).
 import test_tabs { css, wait }
-import ./player { drag, look_at, mark, open_game, pixels, point, press, shows_near, text_of }
+import ./player {
+  drag, first_pins, look_at, mark, open_game, pixels, point, press, shows_near, text_of,
+}
 
 with test_tabs
 
@@ -134,4 +136,19 @@ test "a press on a fork's ring marks it, even with the scratching tool" {
   tab.click(css("#tool-scratch"))
   press(tab, 2.1, 6.1)
   expect text_of(tab, "#peepholes-left, #marks-left") == "2|2"
+}
+
+test "doing as the advice says wins the first plate, and a slip is explained" {
+  tab = open_game()
+  expect text_of(tab, ".coach h2") == "Follow the wall"
+  press(tab, 1.5, 2.5)
+  expect text_of(tab, ".coach h2, #peepholes-left") == "3|That one’s open already"
+  press(tab, 2.5, 3.5)
+  expect text_of(tab, ".coach h2") == "A junction"
+  for (x, y) in first_pins { press(tab, x, y) }
+  expect text_of(tab, ".coach h2") == "It all fits"
+  mark(tab, [(5.0, 5.0)])
+  expect text_of(tab, ".coach h2") == "No marks left"
+  tab.click(css("#tool-fork"))
+  expect text_of(tab, ".coach h2") == "Try a junction"
 }

@@ -1,6 +1,6 @@
 // A fork is a guess at a junction. It slides along a ruler, and its two arms show where the other
 // walls would have to run.
-import ./geometry { Segment, Turn, Vector }
+import ./geometry { Segment, Turn, Vector, hair }
 import ./grid { ray_to_edge }
 import ./rulers { Ruler }
 import ./stroke { Stroke }
@@ -13,7 +13,7 @@ pub fn Fork.arms(self) -> List<Segment> {
 }
 
 fn Fork.rides(self, ruler: Ruler) -> Bool {
-  ruler.span.distance_to(@at) < 1e-6 and ruler.span.direction().cross(@heading).abs() < 1e-6
+  ruler.span.distance_to(@at) < hair and ruler.span.direction().cross(@heading).abs() < hair
 }
 
 // A ruler is cut short when its junction is found, and a fork that's left beyond it falls off.

@@ -1,5 +1,8 @@
 // Places and straight lines on a plate. The unit is one step of the grid, and y points down.
 
+// Lengths that are closer than this differ only by rounding.
+pub const hair = 1e-6
+
 pub data Vector { x: F64 = 0.0, y: F64 = 0.0 }
 pub Vector is vector
 
@@ -42,6 +45,11 @@ pub fn Segment.nearest_to(self, place: Vector) -> Vector {
 
 pub fn Segment.distance_to(self, place: Vector) -> F64 { @nearest_to(place).distance_to(place) }
 
+// Whether all of `other` lies on this segment.
+pub fn Segment.covers(self, other: Segment) -> Bool {
+  @distance_to(other.from) < hair and @distance_to(other.to) < hair
+}
+
 // This is none unless `end` is one of the segment's ends.
 pub fn Segment.other_end(self, end: Vector) -> Vector? {
   if end == @from { @to } else if end == @to { @from } else { none }
@@ -50,7 +58,7 @@ pub fn Segment.other_end(self, end: Vector) -> Vector? {
 // Where two segments cross. It's none if they're parallel, or one stops short.
 pub fn Segment.crossing(self, other: Segment) -> Vector? {
   slant = @direction().cross(other.direction())
-  if slant.abs() < 1e-6 { return none }
+  if slant.abs() < hair { return none }
   place = @at((other.from - @from).cross(other.direction()) / slant)
-  if @distance_to(place) < 1e-6 and other.distance_to(place) < 1e-6 { place } else { none }
+  if @distance_to(place) < hair and other.distance_to(place) < hair { place } else { none }
 }

@@ -1,28 +1,21 @@
 // Rulers carry the walls on from the peepholes. They're worked out from Sights alone, so they can't
 // give away anything that the player hasn't seen.
-import ./geometry { Segment, Vector }
+import ./geometry { Segment, Vector, hair }
 import ./grid { Point, all_points, ray_to_edge }
 import ./peephole { Sight }
 
 // `seen` is a place on the ruler where its wall shows.
 pub data Ruler { span: Segment, seen: Vector }
 
-// Lengths that are closer than this differ only by rounding.
-const hair = 1e-6
-
 // There's one ruler for each wall, however many peepholes show it.
 pub fn rulers_for(sights: [Sight]) -> List<Ruler> {
   junctions = sights.flat_map(sight => sight.junctions)
   var rulers = List<Ruler>()
   for piece in sights.flat_map(sight => sight.pieces) {
-    if not rulers.any(ruler => ruler.carries(piece)) { rulers.push(extend(piece, junctions)) }
+    if not rulers.any(ruler => ruler.span.covers(piece)) { rulers.push(extend(piece, junctions)) }
   }
 
   rulers
-}
-
-fn Ruler.carries(self, piece: Segment) -> Bool {
-  @span.distance_to(piece.from) < hair and @span.distance_to(piece.to) < hair
 }
 
 fn extend(piece: Segment, junctions: [Vector]) -> Ruler {

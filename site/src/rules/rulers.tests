@@ -39,7 +39,8 @@ test "on every plate, a wall that shows anywhere lies along a ruler from end to 
   for square in all_squares() {
     sight = look(film, square)
     rulers = rulers_for([sight])
-    expect film.walls.count(wall => rulers.any(ruler => ruler.carries(wall))) >= sight.pieces.size
+    expect film.walls.count(wall => rulers.any(ruler => ruler.span.covers(wall)))
+      >= sight.pieces.size
   }
 }
 

@@ -2,11 +2,21 @@
 import ./film { Film }
 import ./game { Game }
 import ./grid { places }
+import ./peephole { Sight, look }
 import ./steiner { shortest_film }
 
 // There's none until every pin has a mark, since part of a layout holds quite another film.
 pub fn sketch_of(game: Game) -> Film? {
   if game.marks_left() == 0 { shortest_film(places(game.marks)) } else { none }
+}
+
+// Whether the sketch would look just like the hidden film, through every peephole.
+pub fn fits_peepholes(sketch: Film, sights: [Sight]) -> Bool {
+  sights.all(sight => {
+    pieces = look(sketch, sight.square).pieces
+    pieces.size == sight.pieces.size
+      and pieces.all(piece => sight.pieces.any(seen => seen.covers(piece) and piece.covers(seen)))
+  })
 }
 
 // Lengths are shown in hundredths of a step, and compared as they're shown.

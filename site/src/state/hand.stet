@@ -48,6 +48,7 @@ pub fn start_afresh() {
 
 pub fn choose(chosen: Tool) {
   @tool = chosen
+  session.forget_refusal()
   let_go()
 }
 

@@ -28,6 +28,8 @@ pub live outcome = if wipe.running { none } else { @game.outcome() }
 // Why the last move was refused, if it was.
 pub var refusal: Refusal? = none
 
+pub fn forget_refusal() { @refusal = none }
+
 pub fn play(moves: [Move]) {
   @refusal = none
   if moves.is_empty() { return }
@@ -35,10 +37,7 @@ pub fn play(moves: [Move]) {
   @saved.change(it => it.play(this_number, this_plate, moves)) catch reason { @refusal = reason }
 }
 
-pub fn repaint_all() {
-  @saved.set(Progress())
-  @refusal = none
-}
+pub fn repaint_all() { @saved.set(Progress()) }
 
 // This runs for as long as the squeegee does, so that the result isn't told before it's seen.
 pub action wipe() {
@@ -48,9 +47,8 @@ pub action wipe() {
   await sleep(wipe_time)
 }
 
-task start_afresh {
+task follow_plate {
   restart on @number
 
-  @refusal = none
   wipe.stop()
 }

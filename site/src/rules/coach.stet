@@ -1,0 +1,66 @@
+// The line of advice beside the plate. It goes by what the player can see, and knows nothing more.
+import ./film { Film }
+import ./game { Game, Refusal }
+import ./rulers { Ruler, rulers_for }
+import ./sketch { fits_peepholes, is_same_length }
+import ./tools { Tool }
+
+pub table Advice  | headline: Str                | detail: Str {
+  open_one        | "Start in the dark"          | "Scratch a peephole in any square. The film is likeliest to cross the middle."
+  follow_wall     | "Follow the wall"            | "A wall runs straight until it meets a pin or a junction. Press a square along the ruler to scratch a peephole there."
+  found_nothing   | "Nothing there"              | "That tells you something too: any wall that was heading this way has stopped short."
+  found_junction  | "A junction"                 | "Three walls always meet at 120°. Each leads to a pin or to another junction. Press a ringed point to mark it as a pin."
+  rulers_cross    | "Two walls"                  | "Where their rulers cross, there may be a junction. Put a fork there to see the third wall, and save a peephole."
+  no_peepholes    | "That was the last peephole" | "Use the fork to work out the walls that you haven’t seen, and then mark the pins."
+  slide_fork      | "Try a junction"             | "Slide along a ruler, and the fork’s arms show where two more walls would run. Press a fork to take it off."
+  no_ruler        | "There’s no ruler yet"       | "A fork slides along a ruler, so scratch until you find a wall."
+  place_marks     | "Mark the pins"              | "A pin’s ruler goes right through it, so ringed points are the best bets. Press a mark to lift it, or drag it."
+  misfit          | "Something’s off"            | "The dashed film is what your marks would hold, and it doesn’t match the peepholes. Try dragging a mark."
+  wrong_length    | "Wrong length"               | "Your film matches every peephole, but the two lengths differ. Try dragging a mark."
+  all_agrees      | "It all fits"                | "Your film has the right length, and matches every peephole. Wipe the paint away."
+  already_open    | "That one’s open already"    | "It cost you nothing. Choose another square."
+  none_to_scratch | "No peepholes left"          | "Choose Mark to put down your marks, or Fork to try a junction."
+  already_marked  | "That point has a mark"      | "No two pins stand on the same point."
+  none_to_mark    | "No marks left"              | "There’s one for each pin. Drag a mark to move it, or press it to lift it."
+}
+
+pub fn advise(game: Game, sketch: Film?, tool: Tool, refusal: Refusal?) -> Advice {
+  match refusal {
+    some(:already_open) => return :already_open
+    some(:no_peepholes_left) => return :none_to_scratch
+    some(:already_marked) => return :already_marked
+    some(:no_marks_left) => return :none_to_mark
+    some(:wiped) | none => {}
+  }
+
+  if tool == :fork {
+    return if rulers_for(game.sights()).is_empty() { :no_ruler } else { :slide_fork }
+  }
+
+  if sketch is some(film) { return about_sketch(game, film) }
+  if tool == :mark { :place_marks } else { about_peepholes(game) }
+}
+
+fn about_sketch(game: Game, sketch: Film) -> Advice {
+  if not fits_peepholes(sketch, game.sights()) { return :misfit }
+  if is_same_length(sketch.length(), game.film_length()) { :all_agrees } else { :wrong_length }
+}
+
+fn about_peepholes(game: Game) -> Advice {
+  sights = game.sights()
+  latest = sights.last() else return :open_one
+  match latest.finding() {
+    :junction => :found_junction
+    _ if game.peepholes_left() == 0 => :no_peepholes
+    :nothing => :found_nothing
+    :wall => if could_meet_unseen(rulers_for(sights)) { :rulers_cross } else { :follow_wall }
+  }
+}
+
+// Whether two rulers cross, other than at a junction that has already cut them short.
+fn could_meet_unseen(rulers: [Ruler]) -> Bool {
+  rulers.any(a => rulers.any(b => {
+    a.span.crossing(b.span) is some(place)
+      and min(place.distance_to(a.span.from), place.distance_to(a.span.to)) > 0.01
+  }))
+}
