@@ -1,16 +1,33 @@
 // A puzzle in which the player finds hidden pins, through a few peepholes onto a soap film.
 import widgets/dialog
+import widgets/shortcuts
+import ./state/hand
 import ./state/session
 import ./views/coach { Coach }
 import ./views/header { Header }
+import ./views/help { Help }
+import ./views/keys { Shortcut, commands }
 import ./views/plate { Plate }
 import ./views/readouts { Readouts }
 import ./views/toolbox { Toolbox }
 import ./views/verdict { Verdict, WipeButton }
 
 view Page() {
-  <div class="bench dark">
-    <Header/>
+  var listener = shortcuts.Listener()
+  var is_helping = false
+
+  fn run(shortcut: Shortcut) {
+    match shortcut {
+      :choose(tool) => hand.choose(tool)
+      :help => @is_helping = true
+    }
+  }
+
+  <div
+    class="bench dark"
+    on.keydown={if @listener.press(event, commands) is some(shortcut) { run(shortcut) }}
+  >
+    <Header on.help={@is_helping = true}/>
     <main>
       <Plate/>
       <aside>
@@ -24,6 +41,7 @@ view Page() {
         }
       </aside>
     </main>
+    if @is_helping { <Help on.close={@is_helping = false}/> }
     <dialog.ConfirmDialog/>
   </div>
 }

@@ -44,3 +44,10 @@ pub fn draw_preview(pen: Pen, move: Move) {
     :wipe => {}
   }
 }
+
+pub fn draw_cursor(pen: Pen, place: Vector) {
+  ways = [Vector { x: 1.0 }, Vector { y: 1.0 }, Vector { x: -1.0 }, Vector { y: -1.0 }]
+  ticks = ways.map(way => Segment { from: place + way * 0.28, to: place + way * 0.42 })
+  draw_lines(pen, ticks, "#fff", 0.09)
+  draw_lines(pen, ticks, "#16302c", 0.04)
+}

@@ -3,12 +3,13 @@ import browser
 import ../rules/film { Film }
 import ../rules/forks { Fork }
 import ../rules/game { Move }
+import ../rules/geometry { Vector }
 import ../rules/grid { Point }
 import ../rules/peephole { Sight }
 import ../rules/rulers { Ruler }
 import ./guides { draw_fork, draw_rings, draw_ruler, ruler_ink, slid_out }
 import ./holes { Hole, draw_holes }
-import ./marks { draw_mark, draw_preview, draw_sketch }
+import ./marks { draw_cursor, draw_mark, draw_preview, draw_sketch }
 import ./motion { Motion }
 import ./pen { Pen, fit_to_plate }
 import ./reveal { Bare, blade_at, clip_behind, draw_bare, draw_squeegee }
@@ -24,6 +25,7 @@ pub data Scene {
   marks: List<Point>,
   sketch: Film?,
   preview: Move?,
+  cursor: Vector?,
   bare: Bare?,
 }
 
@@ -75,4 +77,5 @@ fn draw_painted(pen: Pen, scene: Scene, motion: Motion, surfaces: Surfaces) {
   if scene.sketch is some(film) { draw_sketch(pen, film) }
   for point in scene.marks { draw_mark(pen, point) }
   if scene.preview is some(move) { draw_preview(pen, move) }
+  if scene.cursor is some(place) { draw_cursor(pen, place) }
 }

@@ -1,4 +1,5 @@
 // The tool that the player holds, and the stroke that they're making with it.
+import ../rules/cursor { settled, stepped }
 import ../rules/forks { Fork, forks_after, still_riding }
 import ../rules/game { Move }
 import ../rules/geometry { Vector }
@@ -18,11 +19,20 @@ pub live ringed =
 // Where the pointer is, if it's over the plate.
 var aim: Vector? = none
 
+// Where the arrow keys have got to. It stands in for the pointer until the pointer moves.
+var key_place = Vector { x: 4.0, y: 4.0 }
+var is_using_keys = false
+pub live cursor: Vector? = if @is_using_keys { settled(@key_place, @tool) } else { none }
+
 // The pointer that's down, and where it went down. Any other finger is ignored until it's lifted.
 data Grip { pointer: Int, from: Vector }
 var grip: Grip? = none
 
-live stroke: Stroke? = @aim.map(to => Stroke { from: @grip?.from else to, to })
+live stroke: Stroke? = if @cursor is some(at) {
+  Stroke { from: at, to: at }
+} else {
+  @aim.map(to => Stroke { from: @grip?.from else to, to })
+}
 
 // What would happen if the stroke ended now.
 pub live pending: List<Move> =
@@ -55,20 +65,39 @@ pub fn choose(chosen: Tool) {
 pub fn press(pointer: Int, place: Vector) {
   if is_other(pointer) { return }
   @grip = Grip { pointer, from: place }
-  @aim = place
+  move_to(pointer, place)
 }
 
 pub fn move_to(pointer: Int, place: Vector) {
-  if not is_other(pointer) { @aim = place }
+  if is_other(pointer) { return }
+  @aim = place
+  @is_using_keys = false
 }
 
 pub fn release(pointer: Int, place: Vector) {
   if @grip?.pointer != pointer { return }
-  @aim = place
+  move_to(pointer, place)
+  finish_stroke()
+}
+
+fn finish_stroke() {
   @placed_forks = @pending_forks
   session.play(@pending)
   let_go()
 }
+
+pub fn step_cursor(direction: Vector) {
+  let_go()
+  if @is_using_keys { @key_place = stepped(@key_place, direction, @tool) }
+  @is_using_keys = true
+}
+
+// The first key only shows the cursor, so that a peephole isn't spent on a square that's unseen.
+pub fn press_at_cursor() {
+  if @is_using_keys { finish_stroke() } else { step_cursor(Vector {}) }
+}
+
+pub fn hide_cursor() { @is_using_keys = false }
 
 pub fn cancel(pointer: Int) {
   if not is_other(pointer) { let_go() }

@@ -39,5 +39,6 @@ pub live scene = Scene {
   marks: @marked.marks,
   sketch: @sketch,
   preview: if @foreseen is none { none } else { hand.pending.last() },
+  cursor: hand.cursor,
   bare: @bare,
 }

@@ -4,7 +4,7 @@ import ../rules/plates { level_of, plate_count }
 import ../state/session
 import ./cabinet { Cabinet }
 
-pub view Header() {
+pub view Header(on.help) {
   var is_choosing = false
 
   <header>
@@ -17,6 +17,9 @@ pub view Header() {
         <small>{level_of(session.number).title}</small>
       </button>
       <Step to={session.number + 1} label="Next plate" icon={icons.chevron_right}/>
+      <button class="ghost icon" aria-label="How to play" on.click={on.help()}>
+        <Icon name={icons.circle_question_mark}/>
+      </button>
     </nav>
   </header>
   if @is_choosing { <Cabinet on.close={@is_choosing = false}/> }

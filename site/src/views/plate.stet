@@ -1,25 +1,54 @@
 // The canvas, and what the pointer does on it.
 import browser
 import ../picture/scene { animate }
+import ../rules/cursor { describe_cursor, describe_plate }
 import ../rules/geometry { Vector }
 import ../rules/grid { margin, plate_width }
 import ../state/hand
+import ../state/session
 import ../state/showing
 
 fn place_of(event: PointerEvent) -> Vector {
   Vector { x: event.x, y: event.y } * (plate_width / event.width) - Vector { x: margin, y: margin }
 }
 
+fn take_key(event: KeyEvent) {
+  if event.alt or event.ctrl or event.meta { return }
+  match event.key {
+    "ArrowLeft" => hand.step_cursor(Vector { x: -1.0 })
+    "ArrowRight" => hand.step_cursor(Vector { x: 1.0 })
+    "ArrowUp" => hand.step_cursor(Vector { y: -1.0 })
+    "ArrowDown" => hand.step_cursor(Vector { y: 1.0 })
+    "Enter" | " " => if not event.repeat { hand.press_at_cursor() }
+    "Escape" => hand.let_go()
+    else => return
+  }
+
+  event.prevent_default()
+}
+
 pub view Plate() {
   <div class="frame">
     <canvas
-      aria-label="The plate"
+      id="plate"
+      role="application"
+      tabindex="0"
+      aria-label="The plate. Use the arrow keys and Enter."
+      aria-describedby="on-plate"
       on.mount={await animate(element, () => showing.scene)}
       on.pointerdown={if event.button == 0 { hand.press(event.id, place_of(event)) }}
       on.pointermove={hand.move_to(event.id, place_of(event))}
       on.pointerup={hand.release(event.id, place_of(event))}
       on.pointercancel={hand.cancel(event.id)}
       on.pointerleave={hand.cancel(event.id)}
+      on.keydown={take_key(event)}
+      on.blur={hand.hide_cursor()}
     ></canvas>
+    <p id="at-cursor" class="sr-only" aria-live="polite">
+      if hand.cursor is some(place) { {describe_cursor(place, hand.tool)} }
+    </p>
+    <p id="on-plate" class="sr-only" aria-live="polite">
+      {describe_plate(session.sights, hand.ringed, session.game.marks)}
+    </p>
   </div>
 }

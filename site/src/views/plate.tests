@@ -1,0 +1,51 @@
+import test_tabs { BrowserTab, css }
+import ../player { open_game, point, stars, text_of, wipe }
+
+with test_tabs
+
+fn type_keys(tab: BrowserTab, keys: Str) {
+  for key in keys.split(' ') { tab.press(key) }
+}
+
+test "a plate can be won with the keyboard alone, and is described as it goes" {
+  set_time_limit(120s)
+  tab = open_game()
+  tab.focus(css("canvas"))
+  type_keys(tab, "enter")
+  expect text_of(tab, "#at-cursor, #peepholes-left") == "Square E5 to F6|3"
+  type_keys(tab, "left left up space")
+  expect text_of(tab, "#on-plate")
+    == "Square B3 to C4 shows a wall. Square C4 to D5 shows a junction. Ringed: A2, C7 and H4."
+  type_keys(tab, "3 down down down enter up up up up up left left left")
+  expect text_of(tab, "#at-cursor") == "Point A2"
+  type_keys(tab, "enter down down right right right right right right right enter")
+  expect text_of(tab, "#on-plate").ends_with("Marked: A2, C7 and H4.")
+  wipe(tab)
+  expect stars(tab) == "3 of 3 stars"
+}
+
+test "the keyboard can put a fork on a crossing" {
+  tab = open_game()
+  tab.focus(css("canvas"))
+  type_keys(tab, "up up enter left left 2 down down down enter")
+  expect text_of(tab, "#on-plate").ends_with("Ringed: A2, C7 and H4.")
+}
+
+test "Escape, or a change of tool, drops a stroke that's under way" {
+  tab = open_game()
+  point(tab, 5.5, 5.5)
+  tab.pointer_down()
+  tab.press(each("escape", "3"))
+  tab.pointer_up()
+  expect text_of(tab, "#peepholes-left, #marks-left") == "3|3"
+}
+
+test "the help opens by its button or its key" {
+  tab = open_game()
+  tab.click("How to play")
+  expect tab.is_visible("Junctions are 120°")
+  tab.press("escape")
+  expect not tab.is_visible("Junctions are 120°")
+  tab.press("?")
+  expect tab.is_visible("Junctions are 120°")
+}
