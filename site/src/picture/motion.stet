@@ -25,6 +25,13 @@ pub fn Motion.advance(edit self, open: [Square], is_wiped: Bool, seconds: F64) {
   @wipe_age = if is_wiped { @wipe_age + seconds } else { 0.0 }
 }
 
+// For someone who has asked for less motion, everything has already happened, and colors stay put.
+pub fn Motion.finish(edit self) {
+  @seconds = 0.0
+  for _, edit age in @hole_ages { age = F64.infinity() }
+  if @wipe_age > 0.0 { @wipe_age = F64.infinity() }
+}
+
 pub fn Motion.openness(self, square: Square) -> F64 {
   min((@hole_ages.get(square) else 0.0) / scratch_seconds, 1.0)
 }

@@ -7,12 +7,12 @@ import ./marks { draw_mark }
 import ./pen { Pen, draw_disc, draw_lines, draw_ring, trace_polygon }
 import ./soap { draw_film }
 
-pub data Bare { film: Film, pins: List<Vector> }
+pub data Bare { film: Film, pins: List<Vector>, found: List<Point> }
 
 pub fn draw_bare(pen: Pen, bare: Bare, marks: [Point], seconds: F64) {
   draw_film(pen, bare.film.walls, bare.film.junctions, seconds)
   for mark in marks {
-    if bare.pins.has(mark.place()) {
+    if bare.found.has(mark) {
       draw_disc(pen, mark.place(), 0.3, "rgb(80 240 160 / 0.16)")
       draw_ring(pen, mark.place(), 0.3, "#50f0a0", 0.045)
     } else {

@@ -47,6 +47,7 @@ pub fn animate(canvas: HTMLCanvasElement, current_scene: fn() -> Scene) {
     number = scene.number
     open = scene.sights.map(sight => sight.square)
     motion.advance(open, scene.bare is not none, (now - last_frame) / 1000.0)
+    if Window.matches_media("(prefers-reduced-motion: reduce)") { motion.finish() }
     last_frame = now
     draw(pen, scene, motion, surfaces)
   }

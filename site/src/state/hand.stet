@@ -7,6 +7,7 @@ import ../rules/rulers { grazed_points }
 import ../rules/stroke { Stroke }
 import ../rules/tools { Tool, moves_for }
 import ./session
+import ./tug
 
 pub var tool = Tool.scratch
 
@@ -28,7 +29,9 @@ pub live cursor: Vector? = if @is_using_keys { settled(@key_place, @tool) } else
 data Grip { pointer: Int, from: Vector }
 var grip: Grip? = none
 
-live stroke: Stroke? = if @cursor is some(at) {
+live stroke: Stroke? = if session.game.is_wiped {
+  none
+} else if @cursor is some(at) {
   Stroke { from: at, to: at }
 } else {
   @aim.map(to => Stroke { from: @grip?.from else to, to })
@@ -65,6 +68,7 @@ pub fn choose(chosen: Tool) {
 pub fn press(pointer: Int, place: Vector) {
   if is_other(pointer) { return }
   @grip = Grip { pointer, from: place }
+  if session.outcome is some(outcome) { tug.grab(outcome.layout.pins, place) }
   move_to(pointer, place)
 }
 
@@ -72,6 +76,7 @@ pub fn move_to(pointer: Int, place: Vector) {
   if is_other(pointer) { return }
   @aim = place
   @is_using_keys = false
+  if @grip is not none { tug.pull_to(place) }
 }
 
 pub fn release(pointer: Int, place: Vector) {
@@ -107,6 +112,7 @@ pub fn cancel(pointer: Int) {
 pub fn let_go() {
   @grip = none
   @aim = none
+  tug.spring_back()
 }
 
 fn is_other(pointer: Int) -> Bool { @grip is some(grip) and grip.pointer != pointer }

@@ -4,8 +4,10 @@ import ../picture/scene { Scene }
 import ../rules/game { Game }
 import ../rules/grid { places }
 import ../rules/sketch { sketch_of }
+import ../rules/steiner { shortest_film }
 import ./hand
 import ./session
+import ./tug
 
 // The game as the stroke would leave it, unless that would be refused.
 live foreseen: Game? = some(session.game.after(hand.pending)) catch _ { none }
@@ -21,8 +23,14 @@ live marked: Game = if hand.is_pressing
 
 pub live sketch = sketch_of(@marked)
 
-live bare = session.game.outcome().map(outcome => {
-  Bare { film: outcome.layout.film, pins: places(outcome.layout.pins) }
+pub live bare = session.game.outcome().map(outcome => {
+  (pins, film) = (outcome.layout.pins, outcome.layout.film)
+  standing = tug.places_of(pins)
+  Bare {
+    film: if standing == places(pins) { film } else { shortest_film(standing) },
+    pins: standing,
+    found: pins.filter(pin => session.game.marks.has(pin)),
+  }
 })
 
 // Only the move is previewed. A peephole mustn't show anything until it has been paid for.

@@ -17,3 +17,5 @@ canvas {
   user-select: none;
   -webkit-tap-highlight-color: transparent;
 }
+
+.bare { background: #070c1a; cursor: grab; }

@@ -30,7 +30,7 @@ fn take_key(event: KeyEvent) {
 pub view Plate() {
   <div class="frame">
     <canvas
-      id="plate"
+      class.bare={session.game.is_wiped}
       role="application"
       tabindex="0"
       aria-label="The plate. Use the arrow keys and Enter."

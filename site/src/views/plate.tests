@@ -1,5 +1,5 @@
-import test_tabs { BrowserTab, css }
-import ../player { open_game, point, stars, text_of, wipe }
+import test_tabs { BrowserTab, css, wait }
+import ../player { color, first_pins, look_at, mark, open_game, point, stars, text_of, wipe }
 
 with test_tabs
 
@@ -48,4 +48,16 @@ test "the help opens by its button or its key" {
   expect not tab.is_visible("Junctions are 120°")
   tab.press("?")
   expect tab.is_visible("Junctions are 120°")
+}
+
+test "with reduced motion, the paint goes at once and the colors keep still" {
+  tab = open_game()
+  tab.set_reduced_motion(true)
+  mark(tab, first_pins)
+  tab.click("Wipe the paint away")
+  wait(300ms)
+  expect look_at(tab, 8.7, 8.7) == :glass
+  before = color(tab, 4.831, 3.5)
+  wait(1s)
+  expect color(tab, 4.831, 3.5) == before
 }

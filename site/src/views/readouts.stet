@@ -5,13 +5,18 @@ import ../state/showing
 
 pub view Readouts() {
   live hidden = session.game.film_length()
+
+  // After the wipe, the figure follows the film while a pin is pulled.
+  live shown = showing.bare.map(bare => bare.film.length()) else @hidden
   live sketched = showing.sketch.map(film => film.length())
   live is_same = @sketched is some(length) and is_same_length(length, @hidden)
 
   <dl class="readouts">
     <div>
-      <dt>"Hidden film"</dt>
-      <dd id="hidden-length" class="figure soapy">{length_text(@hidden)}</dd>
+      <dt>
+        if session.game.is_wiped { "The film" } else { "Hidden film" }
+      </dt>
+      <dd id="hidden-length" class="figure soapy">{length_text(@shown)}</dd>
       <dd>"grid steps long"</dd>
     </div>
     <div class.same={@is_same}>

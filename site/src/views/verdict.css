@@ -13,6 +13,7 @@
 h2 { margin: 0; font-size: 1.5rem; font-weight: 500; }
 p { margin: 0; text-wrap: balance; }
 
+.toy { text-align: center; font-style: italic; }
 .finish { min-height: 3.1rem; font-size: 1.05rem; }
 
 @media (prefers-reduced-motion: no-preference) {

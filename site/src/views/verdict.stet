@@ -45,6 +45,7 @@ pub view Verdict(outcome: Outcome) {
     }
     <p id="pins" class="muted">"The pins are at {names_of(@pins)}."</p>
   </section>
+  <p class="toy muted">"Drag a pin, and watch the film follow."</p>
   if session.progress.next_painted(session.number) is some(next) {
     <button class="finish primary" on.click={session.open(next)}>
       "On to plate {next}"<Icon name={icons.arrow_right}/>
