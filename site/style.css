@@ -1,6 +1,6 @@
 @import "stet/look";
 
-@palette { color: #5fd4c8 }
+@palette { color: #5fd4c8; gray: cool }
 
 :root {
   --radius: 10px;
@@ -35,4 +35,21 @@ aside {
   display: flex;
   flex-direction: column;
   gap: 1rem;
+}
+
+.goal {
+  margin: 0;
+  font: 1.6rem/1.25 var(--font-heading);
+}
+
+.goal strong { color: #ecc568; font-weight: inherit; }
+
+/* On a narrow screen there's one column, with the goal and the lengths above the plate. */
+@media (max-width: 48rem) {
+  :root { --plate-size: min(100vw - 1rem, max(20rem, 100dvh - 22rem)); }
+
+  .bench { width: var(--plate-size); }
+  main { grid-template-columns: 100%; gap: 0.6rem; }
+  aside { display: contents; }
+  .goal { order: -2; font-size: 1rem; text-align: center; }
 }

@@ -31,6 +31,14 @@ view Page() {
     <main>
       <Plate/>
       <aside>
+        <p class="goal">
+          "A soap film joins " <strong>"{session.game.pin_count()} pins"</strong>
+          if session.game.is_wiped {
+            " by the shortest way."
+          } else {
+            " under this paint. Find them."
+          }
+        </p>
         <Readouts/>
         if session.outcome is some(outcome) {
           <Verdict outcome={outcome}/>

@@ -152,3 +152,22 @@ test "doing as the advice says wins the first plate, and a slip is explained" {
   tab.click(css("#tool-fork"))
   expect text_of(tab, ".coach h2") == "Try a junction"
 }
+
+test "the page fits a phone, a tablet and a laptop, with the tools in view" {
+  set_time_limit(120s)
+  (width, height) = each((320, 640), (390, 750), (768, 1024), (800, 600), (1366, 650))
+  tab = open_game()
+  tab.resize(width, height)
+  mark(tab, [(0.0, 0.0), (8.0, 8.0), (8.0, 0.0)])
+  expect not tab.overflows_horizontally(css("html"))
+  expect not tab.overflows_horizontally(css(".readouts"))
+  (plate, tools) = (tab.bounding_box(css("canvas")), tab.bounding_box(css(".toolbox")))
+  expect plate.width >= 290.0 and not plate.overlaps(tools)
+  expect max(plate.y + plate.height, tools.y + tools.height) <= F64(height)
+}
+
+test "random presses break nothing" {
+  set_time_limit(120s)
+  tab = open_game()
+  tab.run_random_steps(60)
+}

@@ -3,7 +3,7 @@ import ../picture/reveal { Bare }
 import ../picture/scene { Scene }
 import ../rules/game { Game }
 import ../rules/grid { places }
-import ../rules/sketch { sketch_of }
+import ../rules/sketch { is_same_length, sketch_of }
 import ../rules/steiner { shortest_film }
 import ./hand
 import ./session
@@ -22,6 +22,9 @@ live marked: Game = if hand.is_pressing
 }
 
 pub live sketch = sketch_of(@marked)
+
+pub live is_length_right =
+  @sketch is some(film) and is_same_length(film.length(), session.game.film_length())
 
 pub live bare = session.game.outcome().map(outcome => {
   (pins, film) = (outcome.layout.pins, outcome.layout.film)

@@ -30,3 +30,8 @@ nav {
 }
 
 small { color: var(--muted-foreground); }
+
+@media (max-width: 48rem) {
+  header { grid-template-columns: 100%; gap: 0; height: auto; padding-top: 0.5rem; }
+  h1 { font-size: 1.35rem; text-align: center; }
+}

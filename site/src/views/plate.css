@@ -19,3 +19,7 @@ canvas {
 }
 
 .bare { background: #070c1a; cursor: grab; }
+
+@media (max-width: 48rem) {
+  .frame { padding: 4px; border-radius: 15px; }
+}

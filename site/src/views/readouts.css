@@ -26,3 +26,17 @@ dt, dd {
 .figure.muted { color: var(--muted-foreground); }
 .figure.soapy { background: var(--sheen) text; color: transparent; }
 .same dd { color: var(--success); }
+
+@media (max-width: 48rem) {
+  .readouts { order: -1; gap: 0.5rem; padding: 0.35rem 0.7rem; }
+
+  .readouts > div {
+    display: grid;
+    grid-template-columns: auto 1fr;
+    align-items: center;
+    column-gap: 0.5rem;
+  }
+
+  .figure { grid-area: 1 / 1 / 3; font-size: clamp(1rem, 5.5vw, 1.35rem); }
+  dt, dd { font-size: 0.72rem; line-height: 1.3; white-space: nowrap; }
+}

@@ -1,5 +1,5 @@
 // The two lengths that the player compares.
-import ../rules/sketch { comparison, is_same_length, length_text }
+import ../rules/sketch { comparison, length_text }
 import ../state/session
 import ../state/showing
 
@@ -9,7 +9,6 @@ pub view Readouts() {
   // After the wipe, the figure follows the film while a pin is pulled.
   live shown = showing.bare.map(bare => bare.film.length()) else @hidden
   live sketched = showing.sketch.map(film => film.length())
-  live is_same = @sketched is some(length) and is_same_length(length, @hidden)
 
   <dl class="readouts">
     <div>
@@ -17,10 +16,10 @@ pub view Readouts() {
         if session.game.is_wiped { "The film" } else { "Hidden film" }
       </dt>
       <dd id="hidden-length" class="figure soapy">{length_text(@shown)}</dd>
-      <dd>"grid steps long"</dd>
+      <dd>"in grid steps"</dd>
     </div>
-    <div class.same={@is_same}>
-      <dt>"Your marks’ film"</dt>
+    <div class.same={showing.is_length_right}>
+      <dt>"Your film"</dt>
       if @sketched is some(length) {
         <dd id="sketch-length" class="figure">{length_text(length)}</dd>
         <dd id="comparison">{comparison(length, @hidden)}</dd>

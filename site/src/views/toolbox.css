@@ -36,3 +36,15 @@ small { color: var(--muted-foreground); }
 .scratch { --tool: #8fe3d6; }
 .fork { --tool: #93b1ff; }
 .mark { --tool: #ff8fa3; }
+
+@media (max-width: 48rem) {
+  button {
+    grid-template-columns: auto auto;
+    place-content: center;
+    justify-items: start;
+    gap: 0 0.4rem;
+    padding: 0.4rem 0.2rem;
+  }
+
+  button :global(svg) { grid-row: span 2; align-self: center; margin: 0; }
+}

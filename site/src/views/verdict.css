@@ -6,15 +6,24 @@
   border: 1px solid var(--hairline);
   border-radius: 14px;
   background: var(--panel);
+  outline: none;
   text-align: center;
   --star-size: 2.2rem;
 }
 
-h2 { margin: 0; font-size: 1.5rem; font-weight: 500; }
+h2 { margin: 0; font: 500 1.6rem var(--font-heading); }
 p { margin: 0; text-wrap: balance; }
 
 .toy { text-align: center; font-style: italic; }
-.finish { min-height: 3.1rem; font-size: 1.05rem; }
+button { align-items: center; min-height: 2.9rem; border-radius: 14px; font-size: 1rem; }
+button:not(.primary) { border: 1px solid var(--hairline); background: var(--panel); }
+button:not(.primary):hover { background: rgb(255 255 255 / 0.08); }
+
+@media (max-width: 48rem) {
+  .verdict { gap: 0.15rem; padding: 0.6rem; --star-size: 1.4rem; }
+  .toy { order: 1; }
+  h2 { font-size: 1.2rem; }
+}
 
 @media (prefers-reduced-motion: no-preference) {
   .verdict { animation: rise 400ms ease-out; }

@@ -4,6 +4,7 @@ import widgets/dialog
 import ../rules/game { Outcome }
 import ../rules/grid { names_of }
 import ../state/session
+import ../state/showing
 import ./stars { Stars }
 
 pub action wipe_if_sure() {
@@ -24,7 +25,7 @@ pub action wipe_if_sure() {
 }
 
 pub view WipeButton() {
-  <button class="finish" class.primary={session.game.marks_left() == 0} on.click={wipe_if_sure()}>
+  <button class.primary={showing.is_length_right} on.click={wipe_if_sure()}>
     <Icon name={icons.brush_cleaning}/>"Wipe the paint away"
   </button>
 }
@@ -32,7 +33,7 @@ pub view WipeButton() {
 pub view Verdict(outcome: Outcome) {
   live pins = outcome.layout.pins
 
-  <section class="verdict" aria-label="Result">
+  <section class="verdict" aria-label="Result" tabindex="-1" autofocus>
     <Stars count={outcome.stars}/>
     if outcome.found == @pins.size {
       <h2>"You found every pin"</h2>
@@ -43,11 +44,13 @@ pub view Verdict(outcome: Outcome) {
         "You missed {names_of(@pins.filter(pin => not session.game.marks.has(pin)))}."
       </p>
     }
-    <p id="pins" class="muted">"The pins are at {names_of(@pins)}."</p>
+    if outcome.found > 0 {
+      <p id="pins" class="muted">"The pins are at {names_of(@pins)}."</p>
+    }
   </section>
   <p class="toy muted">"Drag a pin, and watch the film follow."</p>
   if session.progress.next_painted(session.number) is some(next) {
-    <button class="finish primary" on.click={session.open(next)}>
+    <button class="primary" on.click={session.open(next)}>
       "On to plate {next}"<Icon name={icons.arrow_right}/>
     </button>
   } else {
