@@ -2,7 +2,7 @@
 import random
 import ./film { Film }
 import ./geometry { Vector }
-import ./grid { Square, all_squares }
+import ./grid { Point, Square, all_squares }
 import ./layout { Layout }
 import ./peephole { look }
 import ./proposal { propose_pins }
@@ -37,6 +37,7 @@ pub fn deal(number: PlateNumber) -> Plate {
     pins = propose_pins(level.pins, level.junctions, edit rng) else continue
     layout = Layout.of(pins) catch _ { continue }
     if layout.film.junctions.size != level.junctions or not is_fair(layout.film) { continue }
+    if pins.any(pin => is_lost_in_wall(layout.film, pin)) { continue }
     if not level.has_head_start { return Plate { layout, peepholes: level.peepholes } }
     head_start = rng.choice(plain_views(layout.film)) else continue
     return Plate { layout, peepholes: level.peepholes, head_start }
@@ -49,6 +50,12 @@ fn is_fair(film: Film) -> Bool {
   film.length() >= 9.0
     and film.walls.all(wall => wall.length() >= 1.3)
     and film.junctions.all(is_in_plain_view)
+}
+
+// A pin that the film runs almost straight past could stand anywhere along it, for all that the
+// player can tell. The cosine of 160° is about -0.94.
+fn is_lost_in_wall(film: Film, pin: Point) -> Bool {
+  film.directions_from(pin.place()) is [a, b] and a.dot(b) < -0.94
 }
 
 fn is_in_plain_view(junction: Vector) -> Bool {

@@ -6,12 +6,12 @@ test "the levels share out the hundred plates in order" {
   expect Level.all.all(level => level.numbers().all(number => level_of(number) == level))
 }
 
-// The angles from each wall at this junction round to the next, in degrees.
-fn angles_at(film: Film, junction: Vector) -> List<F64> {
+// The angles from each wall at this place round to the next, in degrees.
+fn angles_at(film: Film, place: Vector) -> List<F64> {
   var bearings = List<F64>()
   for wall in film.walls {
-    if wall.from != junction and wall.to != junction { continue }
-    away = wall.from + wall.to - junction * 2.0
+    if wall.from != place and wall.to != place { continue }
+    away = wall.from + wall.to - place * 2.0
     bearings.push(away.y.atan2(away.x) * 180.0 / pi)
   }
 
@@ -54,6 +54,13 @@ test "every plate is what its level says, and can be seen through peepholes" {
   }
 }
 
+test "on a dark plate the film bends round one pin, by enough to be seen" {
+  layout = deal(each(76..=100)).layout
+  corners = layout.pins.map(pin => angles_at(layout.film, pin.place())).filter(it => it.size > 1)
+  [[one_side, other_side]] = corners else panic("one pin should have two walls")
+  expect 120.0 <= min(one_side, other_side) <= 160.1
+}
+
 test "no two plates are alike" {
   set_time_limit(120s)
   pin_sets = List.filled_by(100, i => deal(i + 1).layout.pins.map(pin => (pin.x, pin.y)).sorted())
@@ -72,5 +79,5 @@ test "the plates are the ones that people have played" {
     }
   }
 
-  expect checksum == 500_781_105
+  expect checksum == 808_454_826
 }
