@@ -31,9 +31,10 @@ pub data Scene {
 
 pub fn animate(canvas: HTMLCanvasElement, current_scene: fn() -> Scene) {
   pen = canvas.get_context("2d") else return
-  var surfaces = Surfaces(1), motion = Motion(is_wiped: false), number = 0
+  var surfaces = Surfaces(1), motion = Motion(), number = 0
   var last_frame = await Window.next_frame()
   loop {
+    now = await Window.next_frame()
     pixels = (F64(canvas.client_width) * window.device_pixel_ratio).round().to_int_clamped(1, 2400)
     if pixels != surfaces.paint.width {
       canvas.width = pixels
@@ -41,7 +42,6 @@ pub fn animate(canvas: HTMLCanvasElement, current_scene: fn() -> Scene) {
       surfaces = Surfaces(pixels)
     }
 
-    now = await Window.next_frame()
     scene = current_scene()
     if scene.number != number { motion = Motion(is_wiped: scene.bare is not none) }
     number = scene.number

@@ -102,7 +102,11 @@ pub fn press_at_cursor() {
   if @is_using_keys { finish_stroke() } else { step_cursor(Vector {}) }
 }
 
-pub fn hide_cursor() { @is_using_keys = false }
+// A button that's let go in another window is never reported, so the stroke ends with the focus.
+pub fn lose_focus() {
+  @is_using_keys = false
+  let_go()
+}
 
 pub fn cancel(pointer: Int) {
   if not is_other(pointer) { let_go() }

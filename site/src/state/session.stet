@@ -39,16 +39,21 @@ pub fn play(moves: [Move]) {
 
 pub fn repaint_all() { @saved.set(Progress()) }
 
+// Whether this plate was wiped just now, and not on an earlier visit.
+pub var is_newly_wiped = false
+
 // This runs for as long as the squeegee does, so that the result isn't told before it's seen.
 pub action wipe() {
   restart if running
 
   play([:wipe])
+  @is_newly_wiped = true
   await sleep(wipe_time)
 }
 
 task follow_plate {
   restart on @number
 
+  @is_newly_wiped = false
   wipe.stop()
 }

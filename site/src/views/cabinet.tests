@@ -1,5 +1,6 @@
 import test_tabs { css, wait }
 import ../player { first_pins, look_at, mark, open_game, press, text_of, wipe }
+import ../rules/plates { Level, deal }
 
 with test_tabs
 
@@ -43,4 +44,22 @@ test "repainting asks first, and then starts every plate again" {
   tab.click("Close")
   wait(1s)
   expect text_of(tab, "#marks-left") == "3" and look_at(tab, 8.7, 8.7) == :paint
+}
+
+// The other tests check the plates outside a browser, so this checks that a browser deals the same.
+test "with every plate wiped, the cabinet shows each one's own pins" {
+  set_time_limit(120s)
+  tab = open_game()
+  attempts = List.filled_by(100, i => "[{i + 1},\{\"is_wiped\":true}]").join(",")
+  tab.store(:local, "peepholes", "\{\"attempts\":[{attempts}]}")
+  expect tab.is_visible("That’s all hundred plates wiped clean.")
+  tab.click(css(".current"))
+  for level in Level.all {
+    tab.click(css("[role=tab]", text: level.title))
+    circles = level.numbers().flat_map(number => {
+      deal(number).layout.pins.map(pin => "#plate-{number} circle[cx='{pin.x}'][cy='{pin.y}']")
+    })
+
+    expect tab.count(css(circles.join(","))) == 25 * level.pins
+  }
 }

@@ -42,7 +42,7 @@ pub view Plate() {
       on.pointercancel={hand.cancel(event.id)}
       on.pointerleave={hand.cancel(event.id)}
       on.keydown={take_key(event)}
-      on.blur={hand.hide_cursor()}
+      on.blur={hand.lose_focus()}
     ></canvas>
     <p id="at-cursor" class="sr-only" aria-live="polite">
       if hand.cursor is some(place) { {describe_cursor(place, hand.tool)} }

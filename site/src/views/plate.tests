@@ -61,3 +61,20 @@ test "with reduced motion, the paint goes at once and the colors keep still" {
   wait(1s)
   expect color(tab, 4.831, 3.5) == before
 }
+
+test "a stroke is dropped if the plate loses the focus" {
+  tab = open_game()
+  point(tab, 5.5, 5.5)
+  tab.pointer_down()
+  tab.press("tab")
+  tab.pointer_up()
+  expect text_of(tab, "#peepholes-left") == "3"
+}
+
+test "the plate is never blank while the window is resized" {
+  tab = open_game()
+  wait(1s)
+  tab.resize(1000, 700)
+  wait(250ms)
+  expect look_at(tab, 7.5, 0.5) == :paint
+}

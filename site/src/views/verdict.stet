@@ -33,7 +33,7 @@ pub view WipeButton() {
 pub view Verdict(outcome: Outcome) {
   live pins = outcome.layout.pins
 
-  <section class="verdict" aria-label="Result" tabindex="-1" autofocus>
+  <section class="verdict" aria-label="Result" tabindex="-1" autofocus={session.is_newly_wiped}>
     <Stars count={outcome.stars}/>
     if outcome.found == @pins.size {
       <h2>"You found every pin"</h2>

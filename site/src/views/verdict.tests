@@ -69,3 +69,15 @@ test "a win offers a harder plate" {
   tab.click("Try a harder one")
   expect text_of(tab, ".current strong") == "Plate 26"
 }
+
+test "a new result takes the focus, but an old one leaves it where it is" {
+  tab = open_game("/?plate=2")
+  mark(tab, first_pins)
+  wipe(tab)
+  expect tab.is_focused(css(".verdict"))
+  tab.click("Next plate")
+  tab.click("Next plate")
+  tab.click("Previous plate")
+  tab.click("Previous plate")
+  expect tab.count(css(".verdict")) == 1 and tab.is_focused("Previous plate")
+}
