@@ -1,8 +1,9 @@
 // A dialog with all the plates, in which each one that's been wiped shows its film.
 import widgets/dialog
 import widgets/tabs
+import ../rules/game { Outcome }
 import ../rules/layout { Layout }
-import ../rules/plates { Level, PlateNumber, deal, level_of }
+import ../rules/plates { Level, PlateNumber, deal, level_of, plate_count, plates_per_level }
 import ../state/hand
 import ../state/session
 import ./sheet { Sheet }
@@ -56,19 +57,26 @@ pub view Cabinet(on.close) {
       </div>
     </tabs.Panel>
     <footer>
-      <span id="wiped-count" class="muted">"{session.progress.wiped_count()} of 100 wiped"</span>
+      <span id="wiped-count" class="muted">
+        "{session.progress.wiped_count()} of {plate_count} wiped"
+      </span>
       <button class="ghost small" on.click={await repaint_if_sure()}>"Repaint every plate"</button>
     </footer>
   </Sheet>
 }
 
 view Tile(number: PlateNumber, on.choose) {
-  // Dealing takes a moment, and a plate that still has its paint doesn't need it.
   live is_wiped = session.progress.is_wiped(number)
-  live outcome = if @is_wiped {
-    session.progress.game(number, deal(number)).outcome()
-  } else {
-    none
+  var outcome: Outcome? = none
+
+  // Dealing a whole level at once could freeze the page for a second, so the tiles take turns.
+  task find_outcome {
+    restart on @is_wiped
+
+    @outcome = none
+    if not @is_wiped { return }
+    await sleep(20ms * ((number - 1) % plates_per_level))
+    @outcome = session.progress.game(number, deal(number)).outcome()
   }
 
   <button

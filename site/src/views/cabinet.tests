@@ -12,6 +12,7 @@ test "only a plate that's been wiped shows its film and its stars" {
   tab.click("Next plate")
   press(tab, 0.5, 7.5)
   tab.click(css(".current"))
+  wait(1s)
   expect tab.count(css(".tile")) == 25 and tab.count(css(".thumbnail")) == 1
   expect tab.attribute(css("#plate-1 .stars"), "aria-label") == "2 of 3 stars"
   expect tab.count(css("#plate-1 line")) == 3
@@ -40,7 +41,7 @@ test "repainting asks first, and then starts every plate again" {
   expect text_of(tab, "#wiped-count") == "1 of 100 wiped"
   tab.click("Repaint every plate")
   tab.click("Repaint")
-  expect text_of(tab, "#wiped-count") == "0 of 100 wiped"
+  expect text_of(tab, "#wiped-count") == "0 of 100 wiped" and tab.count(css(".thumbnail")) == 0
   tab.click("Close")
   wait(1s)
   expect text_of(tab, "#marks-left") == "3" and look_at(tab, 8.7, 8.7) == :paint
@@ -56,6 +57,7 @@ test "with every plate wiped, the cabinet shows each one's own pins" {
   tab.click(css(".current"))
   for level in Level.all {
     tab.click(css("[role=tab]", text: level.title))
+    wait(1s)
     circles = level.numbers().flat_map(number => {
       deal(number).layout.pins.map(pin => "#plate-{number} circle[cx='{pin.x}'][cy='{pin.y}']")
     })
