@@ -2,7 +2,7 @@
 // start is the square whose center is (1.5, 2.5).
 import test_tabs { css, wait }
 import ./player {
-  drag, first_pins, look_at, mark, open_game, pixels, point, press, shows_near, text_of,
+  color, drag, first_pins, look_at, mark, open_game, pixels, point, press, shows_near, text_of,
 }
 
 with test_tabs
@@ -51,7 +51,10 @@ test "hovering over a square, or holding it, shows nothing of what's under it" {
   point(tab, 4.5, 3.5)
   tab.pointer_down()
   wait(1s)
-  expect look_at(tab, 4.831, 3.469) != :film and not shows_near(tab, 6.0, 3.216, :ruler)
+
+  // The square is only shaded, to show where the peephole would go.
+  expect 150 < color(tab, 4.5, 3.2).g < color(tab, 5.5, 2.5).g - 15
+  expect not shows_near(tab, 6.0, 3.216, :ruler)
   tab.pointer_up()
   wait(1s)
   expect look_at(tab, 4.831, 3.469) == :film and shows_near(tab, 6.0, 3.216, :ruler)
@@ -63,6 +66,7 @@ test "a full set of marks shows its own film's length beside the hidden one" {
   expect text_of(tab, "#sketch-length, #comparison, #marks-left") == "–|Mark all 3 pins|1"
   press(tab, 8.0, 8.0)
   expect text_of(tab, "#sketch-length, #comparison, #marks-left") == "8.00|2.57 too short|0"
+  expect text_of(tab, ".goal strong") == "3 pins" and tab.count(css(".primary, .same")) == 0
   drag(tab, (3.0, 8.0), (4.0, 1.0))
 
   // A tripod on a base of 8 with a height of 7 is 7 + 4√3 long.
@@ -128,6 +132,26 @@ test "a fork that's slid to where two rulers cross draws the third wall, and cos
   expect look_at(tab, 2.331, 4.969) == :paint
 }
 
+test "a point that a ruler grazes is ringed, and one that it misses isn't" {
+  tab = open_game()
+  press(tab, 2.5, 3.5)
+  wait(1s)
+
+  // The ruler from the junction passes through (7, 3), and 0.22 below (6, 3).
+  expect look_at(tab, 7.0, 3.15) == :ruler and look_at(tab, 6.0, 2.85) == :paint
+}
+
+test "forks are cleared away with the plate" {
+  tab = open_game()
+  press(tab, 4.5, 3.5)
+  tab.click(css("#tool-fork"))
+  press(tab, 2.6, 3.9)
+  expect text_of(tab, "#on-plate").contains("C7")
+  tab.click("Next plate")
+  tab.click("Previous plate")
+  expect text_of(tab, "#on-plate").ends_with("Ringed: A2 and H4.")
+}
+
 test "a press on a fork's ring marks it, even with the scratching tool" {
   tab = open_game()
   press(tab, 4.5, 3.5)
@@ -147,6 +171,7 @@ test "doing as the advice says wins the first plate, and a slip is explained" {
   expect text_of(tab, ".coach h2") == "A junction"
   for (x, y) in first_pins { press(tab, x, y) }
   expect text_of(tab, ".coach h2") == "It all fits"
+  expect text_of(tab, ".primary") == "Wipe the paint away" and tab.count(css(".same")) == 1
   mark(tab, [(5.0, 5.0)])
   expect text_of(tab, ".coach h2") == "No marks left"
   tab.click(css("#tool-fork"))

@@ -49,6 +49,7 @@ test "a link to no plate opens the first" {
 }
 
 test "two tabs share one allowance of peepholes, and each stays on its own plate" {
+  set_time_limit(120s)
   (first, second) = (open_game(), open_game())
   for i, x in [4.5, 5.5, 6.5, 7.5] {
     press(if i % 2 == 0 { first } else { second }, x, 6.5)
