@@ -33,12 +33,24 @@ pub fn Game.peepholes_left(self) -> Size { @plate.peepholes - @scratched.size }
 pub fn Game.marks_left(self) -> Size { @pin_count() - @marks.size }
 
 pub fn Game.is_open(self, square: Square) -> Bool {
+  claim result == (@plate.head_start == some(square) or any other in @scratched { other == square })
+
   @plate.head_start == square or @scratched.has(square)
 }
 
 // What each peephole shows, oldest first.
 pub fn Game.sights(self) -> List<Sight> {
+  // Every open square has one view, and no other square has any.
+  claim result.map(sight => sight.square)
+    == if @plate.head_start is some(square) { [square] + @scratched } else { @scratched }
+  claim every square: Square {
+    @is_open(square) == result.any(sight => sight.square == square)
+  }
+
   claim every sight in result { @is_open(sight.square) }
+
+  // Each view is of the hidden film.
+  claim every sight in result { identical(sight, look(@plate.layout.film, sight.square)) }
 
   open = if @plate.head_start is some(square) { [square] + @scratched } else { @scratched }
   open.map(square => look(@plate.layout.film, square))

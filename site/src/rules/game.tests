@@ -1,4 +1,4 @@
-import ./grid { Gap, Line }
+import ./grid { Gap, Line, all_squares }
 
 fn point(x: Line, y: Line) -> Point { Point { x, y } }
 fn square(x: Gap, y: Gap) -> Square { Square { x, y } }
@@ -21,6 +21,14 @@ test "each peephole shows what's under it, until they run out" {
   for place in [square(2, 1), square(7, 7), square(4, 0)] { game.play(:scratch(place)) }
   expect game.sights().map(sight => sight.finding()) == [:wall, :junction, :nothing, :wall]
   expect game.play(:scratch(square(0, 0))) fails Refusal.no_peepholes_left
+}
+
+test "every square that's paid for shows its own part of the hidden film" {
+  layout = Layout.of(pins)
+  squares = all_squares().reversed()
+  var game = Game(Plate { layout, peepholes: 64 })
+  for place in squares { game.play(:scratch(place)) }
+  expect squares.size == 64 and game.sights() == squares.map(place => look(layout.film, place))
 }
 
 test "a mark has to be lifted before there can be more marks than pins" {
