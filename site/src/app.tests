@@ -46,6 +46,14 @@ test "a ruler carries a wall across the plate, until its junction is found" {
   expect shows_near(tab, 4.831, 3.469, :ruler) and shows_near(tab, 2.331, 4.969, :ruler)
 }
 
+test "a junction at the very rim shows, with a ruler for each of its walls" {
+  tab = open_game()
+  press(tab, 2.5, 4.5)
+  wait(1s)
+  expect text_of(tab, "#on-plate").ends_with("C5 to D6 shows a junction. Ringed: A2, C7 and H4.")
+  expect look_at(tab, 2.655, 3.965) == :film and shows_near(tab, 4.831, 3.469, :ruler)
+}
+
 test "hovering over a square, or holding it, shows nothing of what's under it" {
   tab = open_game()
   point(tab, 4.5, 3.5)

@@ -28,22 +28,32 @@ pub fn look(film: Film, square: Square) -> Sight {
   Sight {
     square,
     pieces: film.walls.filter_map(wall => visible_piece(wall, center)),
-    junctions: film.junctions.filter(junction => junction.distance_to(center) < radius),
+    junctions: film.junctions.filter(junction => is_inside(junction, center)),
   }
 }
 
-// A sliver that's shorter than this is lost in the ragged edge of the paint.
-const shortest_piece = 0.05
+fn is_inside(place: Vector, center: Vector) -> Bool { place.distance_to(center) < radius }
 
+// However short a piece is, it shows. Otherwise a junction near the rim would lose its walls.
 fn visible_piece(wall: Segment, center: Vector) -> Segment? {
-  miss = wall.distance_across(center)
-  if miss >= radius { return none }
-  middle = wall.distance_along(center)
-  half_chord = (radius * radius - miss * miss).sqrt()
-  start = max(middle - half_chord, 0.0)
-  end = min(middle + half_chord, wall.length())
-  if end - start < shortest_piece { return none }
-  Segment { from: wall.at(start), to: wall.at(end) }
+  (starts_inside, ends_inside) = (is_inside(wall.from, center), is_inside(wall.to, center))
+  passes_through =
+    wall.distance_across(center) < radius and 0.0 < wall.distance_along(center) < wall.length()
+  if not (starts_inside or ends_inside or passes_through) { return none }
+  chord = chord_along(wall, center)
+  Segment {
+    from: if starts_inside { wall.from } else { chord.from },
+    to: if ends_inside { wall.to } else { chord.to },
+  }
+}
+
+// From where the wall's line enters the rim, to where it leaves.
+fn chord_along(wall: Segment, center: Vector) -> Segment {
+  heading = wall.direction()
+  miss = heading.cross(wall.from - center).clamp(-radius, radius)
+  middle = center + Vector { x: -heading.y, y: heading.x } * miss
+  half = heading * (radius * radius - miss * miss).sqrt()
+  Segment { from: middle - half, to: middle + half }
 }
 
 pub type Finding = nothing | wall | junction

@@ -1,5 +1,6 @@
 import ./grid
 import ./grid { places }
+import ./plates { deal }
 import ./steiner { shortest_film }
 
 // The junction is at (3, √3), and one wall runs straight down from it to (3, 5).
@@ -29,27 +30,58 @@ test "a junction shows with its three walls" {
   expect sight.finding() == :junction and sight.pieces.size == 3
 }
 
-fn is_on(segment: Segment, place: Vector) -> Bool {
-  segment.from.distance_to(place) + place.distance_to(segment.to) < segment.length() + 1e-9
+// The junction is 0.586 from this square's center, and two of its walls leave the rim at once.
+test "a junction that's only just inside the rim still shows its three walls" {
+  sight = look(deal(1).layout.film, Square { x: 2, y: 4 })
+  expect sight.finding() == :junction and sight.pieces.size == 3
 }
 
-test "a peephole shows the film that's inside its rim, and no more" (pins: [Point; 4]) {
-  if not grid.are_distinct(pins) { return }
-  film = shortest_film(places(pins))
+// This wall passes 0.5999 from the center, so its chord is 0.022 long.
+test "a wall that only just cuts the rim shows, and one that just misses it doesn't" {
+  (x, finding) = each((1.0999, Finding.wall), (1.1001, Finding.nothing))
+  film = Film { walls: [Segment { from: Vector { x, y: -2.0 }, to: Vector { x, y: 3.0 } }] }
+  expect look(film, Square { x: 0, y: 0 }).finding() == finding
+}
+
+// The part of the wall that's within 0.6 of the center, by solving a quadratic for the share of the
+// way along it. This shares no geometry with `look`.
+fn chord_of(wall: Segment, square: Square) -> Segment? {
+  (x, y) = (wall.from.x - F64(square.x) - 0.5, wall.from.y - F64(square.y) - 0.5)
+  (dx, dy) = (wall.to.x - wall.from.x, wall.to.y - wall.from.y)
+  (a, b, c) = (dx * dx + dy * dy, x * dx + y * dy, x * x + y * y - 0.36)
+  if b * b <= a * c { return none }
+  root = (b * b - a * c).sqrt()
+  (enters, leaves) = (max((-b - root) / a, 0.0), min((-b + root) / a, 1.0))
+  if enters >= leaves { return none }
+  Segment {
+    from: Vector { x: wall.from.x + dx * enters, y: wall.from.y + dy * enters },
+    to: Vector { x: wall.from.x + dx * leaves, y: wall.from.y + dy * leaves },
+  }
+}
+
+fn gap(a: Vector, b: Vector) -> F64 { (a.x - b.x).hypot(a.y - b.y) }
+
+fn expect_exact_views(film: Film) {
   for square in grid.all_squares() {
-    pieces = look(film, square).pieces
-    for piece in pieces {
-      expect [piece.from, piece.to].all(end => end.distance_to(square.center()) < 0.6 + 1e-9)
-      expect film.walls.any(wall => is_on(wall, piece.from) and is_on(wall, piece.to))
+    sight = look(film, square)
+    chords = film.walls.filter_map(wall => chord_of(wall, square))
+    expect sight.pieces.size == chords.size
+    for i, piece in sight.pieces {
+      expect gap(piece.from, chords[i].from) < 1e-10 and gap(piece.to, chords[i].to) < 1e-10
     }
 
-    for wall in film.walls {
-      for step in 0..=20 {
-        place = wall.from + (wall.to - wall.from) * (F64(step) / 20.0)
-        if place.distance_to(square.center()) < 0.54 {
-          expect pieces.any(piece => is_on(piece, place))
-        }
-      }
+    center = Vector { x: F64(square.x) + 0.5, y: F64(square.y) + 0.5 }
+    expect sight.junctions == film.junctions.filter(junction => gap(junction, center) < 0.6)
+    for junction in sight.junctions {
+      expect sight.pieces.count(piece => piece.from == junction or piece.to == junction) == 3
     }
   }
+}
+
+test "a peephole shows all the film that's inside its rim, and no more" (pins: [Point; 4]) {
+  if grid.are_distinct(pins) { expect_exact_views(shortest_film(places(pins))) }
+}
+
+test "on every plate, every square shows all the film that's inside its rim, and no more" {
+  expect_exact_views(deal(each(1..=100)).layout.film)
 }

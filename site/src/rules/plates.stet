@@ -62,8 +62,12 @@ fn is_in_plain_view(junction: Vector) -> Bool {
   all_squares().any(square => square.center().distance_to(junction) <= 0.5)
 }
 
-// The squares away from the edge that would show one long piece of wall, and nothing else.
+// The squares away from the edge that would show one long piece of wall, and at most slivers of
+// others. Counting the slivers would deal other head starts than the ones that people have played.
 fn plain_views(film: Film) -> List<Square> {
   inner = all_squares().filter(square => [square.x, square.y].all(gap => 1 <= gap <= 6))
-  inner.filter(square => look(film, square).pieces is [piece] and piece.length() >= 1.0)
+  inner.filter(square => {
+    pieces = look(film, square).pieces.filter(piece => piece.length() >= 0.05)
+    pieces is [piece] and piece.length() >= 1.0
+  })
 }

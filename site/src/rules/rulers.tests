@@ -44,6 +44,16 @@ test "on every plate, a wall that shows anywhere lies along a ruler from end to 
   }
 }
 
+test "on every plate, three rulers start at each junction that shows, however near the rim" {
+  film = deal(each(1..=100)).layout.film
+  for sight in all_squares().map(square => look(film, square)) {
+    spans = rulers_for([sight]).map(ruler => ruler.span)
+    for junction in sight.junctions {
+      expect spans.count(span => span.other_end(junction) is not none) == 3
+    }
+  }
+}
+
 test "on every plate, the peepholes allowed are enough to point a ruler at every pin" {
   plate = deal(each(1..=100))
   film = plate.layout.film
