@@ -1,5 +1,6 @@
 // The grid that's ruled on every plate. Pins stand on its points, and peepholes go in its squares.
 import json { Json }
+import ./brief { spot }
 import ./geometry { Segment, Vector }
 
 pub const squares_across = 8
@@ -44,7 +45,11 @@ pub fn all_points() -> List<Point> {
   points
 }
 
-pub fn places(points: [Point]) -> List<Vector> { points.map(point => point.place()) }
+pub fn places(points: [Point]) -> List<Vector> {
+  claim identical(result, points.map(spot))
+
+  points.map(point => point.place())
+}
 
 // A square has the numbers of the point at its top left corner.
 pub type Gap = Int where 0 <= it < squares_across
@@ -84,6 +89,8 @@ fn room_ahead(start: F64, speed: F64) -> F64 {
 }
 
 pub fn are_distinct<T: Equal>(items: [T]) -> Bool {
+  claim result == every i, item in items { not items[..i].has(item) }
+
   every later in 0..items.size {
     every earlier in 0..later { items[earlier] != items[later] }
   }

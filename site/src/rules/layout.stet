@@ -1,5 +1,6 @@
 // The pins and the film that a plate hides. The rules of the brief are claims on this type, so no
 // plate can break them, however it was dealt.
+import ./brief { has_no_loose_end, is_balanced, is_clear_winner, joins_up }
 import ./film { Film }
 import ./grid { Point, are_distinct, places }
 import ./steiner { all_films }
@@ -11,18 +12,9 @@ pub const clear_lead = 1.01
 
 pub type Layout { pub readonly pins: List<Point>, pub readonly film: Film }
   claim 2 <= @pins.size <= 5 and are_distinct(@pins)
-  claim @film.connects(places(@pins))
-  claim @film.is_at_rest(places(@pins))
+  claim joins_up(@film, places(@pins)) and has_no_loose_end(@film, places(@pins))
+  claim every junction in @film.junctions { is_balanced(@film, junction) }
   claim is_clear_winner(@film, all_films(places(@pins)))
-
-// The film is among the candidates, and all the others are at least 1% longer.
-spec fn is_clear_winner(film: Film, candidates: [Film]) -> Bool {
-  any winner in 0..candidates.size {
-    identical(candidates[winner], film) and every rival in 0..candidates.size {
-      rival == winner or candidates[rival].length() >= film.length() * 1.01
-    }
-  }
-}
 
 pub type Rejection = wrong_count | repeated_pin | nearly_tied | unsound_film
 
