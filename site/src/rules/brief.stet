@@ -2,15 +2,26 @@
 // the code that they judge, so that a slip in that code can't change their meaning too.
 import ./film { Film }
 import ./geometry { Segment, Vector }
-import ./grid { Point }
+import ./grid { Point, Square }
 
 pub spec fn spot(point: Point) -> Vector { Vector { x: F64(point.x), y: F64(point.y) } }
+
+pub spec fn middle(square: Square) -> Vector {
+  Vector { x: F64(square.x) + 0.5, y: F64(square.y) + 0.5 }
+}
 
 pub spec fn gap(a: Vector, b: Vector) -> F64 {
   ((b.x - a.x) * (b.x - a.x) + (b.y - a.y) * (b.y - a.y)).sqrt()
 }
 
 pub spec fn total_length(film: Film) -> F64 { film.walls.sum(wall => gap(wall.from, wall.to)) }
+
+pub spec fn is_on_plate(place: Vector) -> Bool { -0.8 <= place.x <= 8.8 and -0.8 <= place.y <= 8.8 }
+
+// The wall is on the plate, and is long enough to have a direction.
+pub spec fn is_ordinary(wall: Segment) -> Bool {
+  is_on_plate(wall.from) and is_on_plate(wall.to) and gap(wall.from, wall.to) >= 1e-6
+}
 
 // However the places on the plate are split in two, with a pin on each side, some wall crosses
 // over.
@@ -60,4 +71,23 @@ pub spec fn is_clear_winner(film: Film, candidates: [Film]) -> Bool {
       rival == winner or total_length(candidates[rival]) >= total_length(film) * 1.01
     }
   }
+}
+
+// A peephole's rim is 0.6 from the middle of its square. The rest allows for rounding.
+pub spec fn is_within_rim(place: Vector, square: Square) -> Bool {
+  (x, y) = (place.x - middle(square).x, place.y - middle(square).y)
+  x.abs() <= 1.0 and y.abs() <= 1.0 and x * x + y * y <= 0.36 + 1e-9
+}
+
+// No grid point, and so no pin, is within a tenth of a step of any part of the line.
+pub spec fn keeps_off_pins(from: Vector, to: Vector) -> Bool {
+  every pin: Point {
+    every share: F64 {
+      if 0.0 <= share <= 1.0 { gap(part_way(from, to, share), spot(pin)) > 0.1 }
+    }
+  }
+}
+
+pub spec fn part_way(from: Vector, to: Vector, share: F64) -> Vector {
+  Vector { x: from.x + (to.x - from.x) * share, y: from.y + (to.y - from.y) * share }
 }

@@ -1,6 +1,9 @@
 // A soap film, seen from above.
-import ./brief { has_no_loose_end, is_balanced, joins_up, leaving, total_length, touching }
-import ./geometry { Segment, Vector }
+import ./brief {
+  has_no_loose_end, is_balanced, is_ordinary, joins_up, leaving, total_length, touching,
+}
+import ./geometry { Segment, Vector, hair }
+import ./grid { margin, squares_across }
 
 // The walls are listed outward from the first pin, so each starts where an earlier one has reached.
 pub data Film { walls: List<Segment> = [], junctions: List<Vector> = [] }
@@ -13,6 +16,18 @@ pub fn Film.length(self) -> F64 {
 
 pub fn Film.with_more(self, more: Film) -> Film {
   Film { walls: @walls + more.walls, junctions: @junctions + more.junctions }
+}
+
+// Whether every wall is on the plate, and none has shrunk to a point.
+pub fn Film.fits_plate(self) -> Bool {
+  claim if result { @walls.all(is_ordinary) }
+
+  @walls.all(wall => is_in_bounds(wall.from) and is_in_bounds(wall.to) and wall.length() >= hair)
+}
+
+fn is_in_bounds(place: Vector) -> Bool {
+  far = F64(squares_across) + margin
+  -margin <= place.x <= far and -margin <= place.y <= far
 }
 
 // Whether one can walk along the walls from the first pin to every other, and to every wall.

@@ -54,6 +54,11 @@ test "two walls at 120° are no junction" {
   expect not film.is_at_rest(pins)
 }
 
+test "a wall that leaves the plate, or has no length, doesn't fit" {
+  expect tripod(balance_point).fits_plate()
+  expect not tripod(each(at(9.0, 1.0), at(1.0, -1.0), pins[2])).fits_plate()
+}
+
 test "a film that misses a pin doesn't connect them" {
   expect not tripod(balance_point).connects(pins + [at(8.0, 8.0)])
 }

@@ -1,8 +1,9 @@
 // One player's try at one plate. The plate is private to this file, so until the paint is wiped,
 // the page can learn of it only what `sights`, `film_length` and the counts give.
+import ./brief { keeps_off_pins, touching }
 import ./grid { Point, Square, are_distinct }
 import ./layout { Layout }
-import ./peephole { Sight, look }
+import ./peephole { Sight, look, rim_keeps_off_pins }
 import ./plates { Plate }
 
 pub type Game {
@@ -51,6 +52,17 @@ pub fn Game.sights(self) -> List<Sight> {
 
   // Each view is of the hidden film.
   claim every sight in result { identical(sight, look(@plate.layout.film, sight.square)) }
+
+  // No view reaches a pin, and a junction comes with its three walls.
+  claim every sight in result {
+    every piece in sight.pieces { keeps_off_pins(piece.from, piece.to) }
+  } by {
+    rim_keeps_off_pins(sight.square, piece.from, piece.to)
+  }
+
+  claim every sight in result {
+    every junction in sight.junctions { touching(sight.pieces, junction).size >= 3 }
+  }
 
   open = if @plate.head_start is some(square) { [square] + @scratched } else { @scratched }
   open.map(square => look(@plate.layout.film, square))

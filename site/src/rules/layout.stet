@@ -1,6 +1,6 @@
 // The pins and the film that a plate hides. The rules of the brief are claims on this type, so no
 // plate can break them, however it was dealt.
-import ./brief { has_no_loose_end, is_balanced, is_clear_winner, joins_up }
+import ./brief { has_no_loose_end, is_balanced, is_clear_winner, is_ordinary, joins_up }
 import ./film { Film }
 import ./grid { Point, are_distinct, places }
 import ./steiner { all_films }
@@ -12,6 +12,7 @@ pub const clear_lead = 1.01
 
 pub type Layout { pub readonly pins: List<Point>, pub readonly film: Film }
   claim 2 <= @pins.size <= 5 and are_distinct(@pins)
+  claim @film.walls.all(is_ordinary)
   claim joins_up(@film, places(@pins)) and has_no_loose_end(@film, places(@pins))
   claim every junction in @film.junctions { is_balanced(@film, junction) }
   claim is_clear_winner(@film, all_films(places(@pins)))
@@ -27,7 +28,8 @@ pub fn Layout.of(pins: [Point]) -> Layout fails Rejection {
   film = clear_winner(all_films(spots)) else fail Rejection.nearly_tied
 
   // The search isn't proved, so its answer is checked.
-  if not (film.connects(spots) and film.is_at_rest(spots)) { fail Rejection.unsound_film }
+  is_sound = film.fits_plate() and film.connects(spots) and film.is_at_rest(spots)
+  if not is_sound { fail Rejection.unsound_film }
   Layout { pins, film }
 }
 

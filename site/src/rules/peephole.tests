@@ -59,7 +59,7 @@ fn chord_of(wall: Segment, square: Square) -> Segment? {
   }
 }
 
-fn gap(a: Vector, b: Vector) -> F64 { (a.x - b.x).hypot(a.y - b.y) }
+fn apart(a: Vector, b: Vector) -> F64 { (a.x - b.x).hypot(a.y - b.y) }
 
 fn expect_exact_views(film: Film) {
   for square in grid.all_squares() {
@@ -67,11 +67,11 @@ fn expect_exact_views(film: Film) {
     chords = film.walls.filter_map(wall => chord_of(wall, square))
     expect sight.pieces.size == chords.size
     for i, piece in sight.pieces {
-      expect gap(piece.from, chords[i].from) < 1e-10 and gap(piece.to, chords[i].to) < 1e-10
+      expect apart(piece.from, chords[i].from) < 1e-10 and apart(piece.to, chords[i].to) < 1e-10
     }
 
     center = Vector { x: F64(square.x) + 0.5, y: F64(square.y) + 0.5 }
-    expect sight.junctions == film.junctions.filter(junction => gap(junction, center) < 0.6)
+    expect sight.junctions == film.junctions.filter(junction => apart(junction, center) < 0.6)
     for junction in sight.junctions {
       expect sight.pieces.count(piece => piece.from == junction or piece.to == junction) == 3
     }
