@@ -1,5 +1,6 @@
 // Plate 1 has pins at (0, 1), (7, 3) and (2, 6), and its junction is at (2.663, 3.937). Its head
 // start is the square whose center is (1.5, 2.5).
+import math { tau }
 import test_tabs { css, wait }
 import ./player {
   color, drag, first_pins, look_at, mark, open_game, pixels, point, press, shows_near, text_of,
@@ -25,6 +26,27 @@ test "a peephole shows what's under it, and is paid for once" {
   wait(1s)
   expect text_of(tab, "#peepholes-left") == "2"
   expect look_at(tab, 2.663, 3.937) == :film and look_at(tab, 2.7, 3.3) == :glass
+}
+
+// The grid points are 0.707 from the center, on the diagonals.
+test "a hole is drawn out to its rim, and leaves the grid points painted" {
+  tab = open_game()
+  press(tab, 6.5, 6.5)
+  wait(1s)
+  for eighth in 0..8 {
+    (x, y) = ((F64(eighth) * tau / 8.0).cos(), (F64(eighth) * tau / 8.0).sin())
+    expect look_at(tab, 6.5 + 0.54 * x, 6.5 + 0.54 * y) == :glass
+    expect color(tab, 6.5 + 0.63 * x, 6.5 + 0.63 * y).g > 120
+  }
+}
+
+// A row's line tints the dots that it's drawn over, so each pin is compared within its row.
+test "through the paint, a pin looks like the grid point beside it" {
+  tab = open_game()
+  wait(1s)
+  expect color(tab, 7.0, 3.0) == color(tab, 8.0, 3.0)
+  expect color(tab, 2.0, 6.0) == color(tab, 3.0, 6.0)
+  expect look_at(tab, 7.08, 3.08) == :paint and look_at(tab, 2.08, 6.08) == :paint
 }
 
 test "there's no fourth peephole, and none in the margin" {

@@ -1,11 +1,10 @@
 // The peepholes, with their chipped edges.
 import browser
 import math { tau }
-import random
-import ../rules/geometry { Segment, Vector }
-import ../rules/grid { Square }
+import ../rules/geometry { Segment, bearing }
 import ../rules/peephole { Sight, radius }
-import ./pen { Pen, bearing, draw_lines, stroke_with, trace_polygon }
+import ./outline { chips_of, outline }
+import ./pen { Pen, draw_lines, stroke_with, trace_polygon }
 import ./soap { draw_film }
 import ./surfaces { lay }
 
@@ -25,20 +24,9 @@ pub fn draw_holes(pen: Pen, holes: [Hole], glass: HTMLCanvasElement, seconds: F6
   }
 }
 
-// A square's chips are the same in every frame.
-fn chips_of(square: Square) -> random.Rng { random.stream(square.x, square.y) }
-
 fn trace_outline(pen: Pen, hole: Hole) {
-  var rng = chips_of(hole.sight.square)
-  center = hole.sight.square.center()
-  corners = List.filled_by(56, i => {
-    // Some spokes are scratched sooner than others, and they all end up near the rim.
-    reach = min(hole.openness * (1.0 + 1.2 * rng.float()), 1.0) * (radius - 0.03 * rng.float())
-    center + bearing(F64(i) * tau / 56.0) * reach
-  })
-
   pen.begin_path()
-  trace_polygon(pen, corners)
+  trace_polygon(pen, outline(hole.sight.square, hole.openness))
 }
 
 fn draw_edge(pen: Pen, hole: Hole) {

@@ -71,6 +71,3 @@ pub fn draw_label(pen: Pen, text: Str, center: Vector, height: F64, color: Str) 
   pen.fill_text(text, 0, 0)
   pen.restore()
 }
-
-// The vector of length 1 that's this many radians clockwise from the right.
-pub fn bearing(angle: F64) -> Vector { Vector { x: angle.cos(), y: angle.sin() } }

@@ -15,6 +15,9 @@ pub fn Vector.length(self) -> F64 { @dot(self).sqrt() }
 pub fn Vector.distance_to(self, other: Vector) -> F64 { (other - self).length() }
 pub fn Vector.direction_to(self, other: Vector) -> Vector { (other - self) / @distance_to(other) }
 
+// The vector of length 1 that's this many radians clockwise from the right.
+pub fn bearing(angle: F64) -> Vector { Vector { x: angle.cos(), y: angle.sin() } }
+
 pub type Turn = clockwise | counterclockwise
 
 // Every angle in a soap film is a multiple of 60°, so no other turn is needed.
