@@ -91,3 +91,11 @@ pub spec fn keeps_off_pins(from: Vector, to: Vector) -> Bool {
 pub spec fn part_way(from: Vector, to: Vector, share: F64) -> Vector {
   Vector { x: from.x + (to.x - from.x) * share, y: from.y + (to.y - from.y) * share }
 }
+
+// The gap from the place to the nearest part of the line, which may be one of its ends.
+pub spec fn gap_to_line(line: Segment, place: Vector) -> F64 {
+  length = gap(line.from, line.to)
+  (x, y) = ((line.to.x - line.from.x) / length, (line.to.y - line.from.y) / length)
+  along = ((place.x - line.from.x) * x + (place.y - line.from.y) * y).clamp(0.0, length)
+  gap(Vector { x: line.from.x + x * along, y: line.from.y + y * along }, place)
+}

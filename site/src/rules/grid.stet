@@ -37,6 +37,8 @@ pub fn nearest_point(place: Vector) -> Point? {
 }
 
 pub fn all_points() -> List<Point> {
+  claim every point: Point { result.has(point) }
+
   var points = List<Point>()
   for y in 0..=squares_across {
     for x in 0..=squares_across { points.push(Point { x, y }) }

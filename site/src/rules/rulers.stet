@@ -1,5 +1,6 @@
 // Rulers carry the walls on from the peepholes. They're worked out from Sights alone, so they can't
 // give away anything that the player hasn't seen.
+import ./brief { gap_to_line, spot }
 import ./geometry { Segment, Vector, hair }
 import ./grid { Point, all_points, ray_to_edge }
 import ./peephole { Sight }
@@ -41,5 +42,9 @@ const grazing = 0.05
 
 // The grid points at which a wall along one of these lines could end.
 pub fn grazed_points(lines: [Segment]) -> List<Point> {
+  claim every point: Point {
+    result.has(point) == lines.any(line => gap_to_line(line, spot(point)) < 0.05)
+  }
+
   all_points().filter(point => lines.any(line => line.distance_to(point.place()) < grazing))
 }

@@ -34,6 +34,13 @@ test "the points on a ruler are grazed, and those behind its junction aren't" {
   expect grazed == [(0, 0), (6, 0), (3, 2), (3, 3), (3, 4), (3, 5), (3, 6), (3, 7), (3, 8)]
 }
 
+test "a ring means that a line passes within 0.05, beside the point or short of it" {
+  (miss, is_ringed) = each((0.0499, true), (0.0501, false))
+  beside = Segment { from: Vector { x: 3.5, y: 2.0 + miss }, to: Vector { x: 4.5, y: 2.0 + miss } }
+  short = Segment { from: Vector { x: 3.5, y: 2.0 }, to: Vector { x: 4.0 - miss, y: 2.0 } }
+  expect grazed_points([each(beside, short)]) == if is_ringed { [Point { x: 4, y: 2 }] } else { [] }
+}
+
 test "on every plate, a wall that shows anywhere lies along a ruler from end to end" {
   film = deal(each(1..=100)).layout.film
   for square in all_squares() {

@@ -1,4 +1,5 @@
 // What a press on the plate means. The preview and the press itself both ask here, so they agree.
+import ./brief { gap, spot }
 import ./game { Game, Move }
 import ./geometry { Vector }
 import ./grid { Point, nearest_point, square_under }
@@ -8,6 +9,15 @@ pub type Tool = scratch | fork | mark
 
 // A stroke takes effect where it ends, so a finger can slide to aim, or slide off to think again.
 pub fn moves_for(tool: Tool, stroke: Stroke, game: Game, ringed: [Point]) -> List<Move> {
+  // No stroke wipes the paint, and only the scratching tool spends a peephole, one at a time.
+  claim not result.has(:wipe)
+  claim if result.any(move => move is :scratch(_)) { tool == :scratch and result.size == 1 }
+
+  // A press right on a ring or a mark never costs a peephole. Both are drawn smaller than this.
+  claim if (game.marks + ringed).any(point => gap(spot(point), stroke.from) <= 0.25) {
+    not result.any(move => move is :scratch(_))
+  }
+
   // Forks are only an aid to thought, and aren't moves in the game.
   if tool == :fork { return [] }
   if tool == :mark or is_right_on(stroke.from, game.marks + ringed) { return marking(stroke, game) }
