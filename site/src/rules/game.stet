@@ -5,6 +5,7 @@ import ./grid { Point, Square, are_distinct }
 import ./layout { Layout }
 import ./peephole { Sight, look, rim_keeps_off_pins }
 import ./plates { Plate }
+import ./standing { Standing }
 
 pub type Game {
   plate: Plate,
@@ -26,7 +27,13 @@ pub type Game {
     if old @is_wiped { identical(self, old self) }
   }
 
-pub fn Game.new(take plate: Plate) -> Game { Game { plate } }
+pub spec fn Game.is_on(self, plate: Plate) -> Bool { identical(@plate, plate) }
+
+pub fn Game.new(take plate: Plate) -> Game {
+  claim result.is_on(plate) and result.standing() == Standing {}
+
+  Game { plate }
+}
 
 pub fn Game.pin_count(self) -> Size { @plate.layout.pins.size }
 pub fn Game.film_length(self) -> F64 { @plate.layout.film.length() }
@@ -73,6 +80,8 @@ pub type Move = scratch(Square) | mark(Point) | unmark(Point) | wipe
 pub type Refusal = wiped | already_open | no_peepholes_left | already_marked | no_marks_left
 
 pub fn Game.play(edit self, move: Move) fails Refusal {
+  claim succeeds == (old self).standing().allows(move, @plate)
+  claim if succeeds { @standing() == (old self).standing().after(move) }
   claim fails
     == (old @is_wiped or match move {
       :scratch(square) => old @is_open(square) or old @scratched.size == @plate.peepholes
@@ -114,10 +123,34 @@ pub fn Game.play(edit self, move: Move) fails Refusal {
   }
 }
 
+pub spec fn Game.standing(self) -> Standing {
+  Standing { scratched: @scratched, marks: @marks, is_wiped: @is_wiped }
+}
+
+// No peephole of the earlier game has closed, and if its paint was gone, nothing has changed.
+pub spec fn Game.follows(self, earlier: Game) -> Bool {
+  earlier.scratched.all(square => @scratched.has(square))
+    and if earlier.is_wiped { @standing() == earlier.standing() }
+}
+
 // The game as these moves would leave it. It fails if any of them is refused.
 pub fn Game.after(self, moves: [Move]) -> Game fails Refusal {
+  claim succeeds == @standing().allows_all(moves, @plate)
+  claim if succeeds {
+    result.is_on(@plate) and result.standing() == @standing().after_all(moves)
+  }
+
+  claim if succeeds { result.follows(self) }
+
   var next = copy self
-  for move in moves { next.play(move) }
+  for done, move in moves {
+    invariant next.is_on(@plate) and next.follows(self)
+    invariant next.standing() == @standing().after_all(moves[..done])
+    invariant @standing().allows_all(moves[..done], @plate)
+
+    next.play(move)
+  }
+
   next
 }
 

@@ -41,6 +41,13 @@ test "a mark has to be lifted before there can be more marks than pins" {
   expect game.marks == [point(0, 8), point(2, 8), point(3, 8)]
 }
 
+test "several moves are made in order, and one that's refused spoils them all" {
+  game = tripod_game().after([:mark(pins[0]), :mark(pins[1])])
+  expect game.after([:unmark(pins[0]), :mark(pins[0])]).marks == [pins[1], pins[0]]
+  expect game.after([:unmark(pins[0]), :mark(pins[1])]) fails Refusal.already_marked
+  expect game.after([:wipe, :mark(pins[2])]) fails Refusal.wiped
+}
+
 test "finding every pin earns more stars the fewer peepholes it took" {
   (scratches, stars) = each((0, 3), (1, 3), (2, 2), (3, 1))
   var game = tripod_game()
