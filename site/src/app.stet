@@ -12,6 +12,10 @@ import ./views/readouts { Readouts }
 import ./views/toolbox { Toolbox }
 import ./views/verdict { Verdict, WipeButton }
 
+// What's saved changes only by a move, or by repainting every plate once the player has said yes.
+claim never uses Storage.set except [session.play, session.repaint_all]
+claim before session.repaint_all() { dialog.confirm returned true }
+
 view Page() {
   var listener = shortcuts.Listener()
   var is_helping = false

@@ -106,7 +106,18 @@ pub fn Progress.wiped_count(self) -> Size { @attempts.count((_, attempt) => atte
 
 // The next plate that still has its paint, going on from the last plate to the first.
 pub fn Progress.next_painted(self, after: PlateNumber) -> PlateNumber? {
+  claim if result is some(number) { number != after and not @is_wiped(number) }
+
+  // The page says that all hundred are wiped when there's none.
+  claim if result is none {
+    every other in 1..=100 { other == after or @is_wiped(other) }
+  }
+
   for step in 1..plate_count {
+    invariant every other in 1..=100 {
+      if 0 < (other - after).floor_mod(100) < step { @is_wiped(other) }
+    }
+
     number = (after - 1 + step) % plate_count + 1
     if not @is_wiped(number) { return number }
   }

@@ -1,5 +1,5 @@
 import test_tabs { css, wait }
-import ../player { first_pins, look_at, mark, open_game, press, stars, text_of, wipe }
+import ../player { first_pins, look_at, mark, open_game, point, press, stars, text_of, wipe }
 
 with test_tabs
 
@@ -62,6 +62,23 @@ test "two tabs share one allowance of peepholes, and each stays on its own plate
   press(second, 0.5, 7.5)
   wait(1s)
   expect text_of(first, ".current strong") == "Plate 1"
+}
+
+test "a stroke that's under way in one tab can't change a plate that another has just wiped" {
+  set_time_limit(120s)
+  (first, second) = (open_game(), open_game())
+  mark(first, first_pins)
+  point(second, 5.5, 5.5)
+  second.pointer_down()
+  first.click("Wipe the paint away")
+  second.pointer_up()
+  second.click("Next plate")
+  press(second, 0.5, 7.5)
+  wait(2s)
+  first.visit("/?plate=1")
+  expect text_of(first, "#score") == "You had 3 peepholes to spare."
+  first.click("Next plate")
+  expect text_of(first, "#peepholes-left") == "2"
 }
 
 test "going Back while asked about wiping doesn't wipe the other plate" {
