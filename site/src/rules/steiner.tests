@@ -1,3 +1,4 @@
+import ./plates { deal }
 import ./relaxation
 
 const root_3 = 3.0.sqrt()
@@ -49,4 +50,36 @@ test "the shortest film is as long as sliding junctions find" (pairs: [(Step, St
   if pins.size < 2 { return }
   settled = relaxation.settled_lengths(pins.map(((x, y)) => (F64(x), F64(y))))
   expect shortest_film(spots(pins)).length().is_near(settled[0], 0.002)
+}
+
+// A rival that's missing would let a near tie through, and one that's unsound or listed twice would
+// reject a fair layout.
+fn expect_every_film(pairs: [(Int, Int)]) {
+  pins = spots(pairs)
+  var unmatched = all_films(pins)
+  expect unmatched.all(film => film.connects(pins) and film.is_at_rest(pins))
+  for settled in relaxation.settled_films(pins.map(pin => (pin.x, pin.y))) {
+    place = unmatched.find_where(film => {
+      film.length().is_near(settled.length, 1e-6)
+        and film.junctions.size == settled.junctions.size
+        and settled.junctions.all(
+          ((x, y)) => film.junctions.any(it => it.distance_to(Vector { x, y }) < 1e-4)
+        )
+    })
+
+    unmatched.remove(place else panic("a film that's {settled.length} long isn't listed"))
+  }
+
+  expect unmatched.all(film => film.walls.any(wall => wall.length() < 0.1001))
+}
+
+test "the search lists every film that sliding junctions find, once" (pairs: [(Step, Step); 5]) {
+  set_time_limit(120s)
+  pins = Set.of(pairs.map(((x, y)) => (Int(x), Int(y)))).keys()
+  if pins.size >= 2 { expect_every_film(pins) }
+}
+
+test "on every plate, the search lists every rival" {
+  set_time_limit(120s)
+  expect_every_film(deal(each(1..=100)).layout.pins.map(pin => (pin.x, pin.y)))
 }
