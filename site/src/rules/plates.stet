@@ -1,5 +1,6 @@
 // The hundred plates. Each is dealt from its number, so it's the same for everyone.
 import random
+import ./brief { gap, total_length }
 import ./film { Film }
 import ./geometry { Vector }
 import ./grid { Point, Square, all_squares }
@@ -31,6 +32,11 @@ pub fn Level.numbers(self) -> List<PlateNumber> {
 pub data Plate { layout: Layout, peepholes: Size, head_start: Square? = none }
 
 pub fn deal(number: PlateNumber) -> Plate {
+  claim result.peepholes == [3, 4, 5, 7][(number - 1) / 25]
+  claim (result.head_start is none) == (number > 75)
+  claim total_length(result.layout.film) >= 9.0
+  claim every wall in result.layout.film.walls { gap(wall.from, wall.to) >= 1.3 }
+
   level = level_of(number)
   var rng = random.new(number)
   loop {
