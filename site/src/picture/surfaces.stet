@@ -3,7 +3,7 @@
 import browser
 import random
 import ../rules/geometry { Segment, Vector }
-import ../rules/grid { column_name, margin, plate_width, row_name, squares_across }
+import ../rules/grid { edge_labels, margin, plate_width, squares_across }
 import ./pen { Pen, cover_plate, draw_disc, draw_label, draw_lines, fit_to_plate }
 
 pub data Surfaces { paint: HTMLCanvasElement, glass: HTMLCanvasElement }
@@ -64,8 +64,8 @@ fn draw_grid(pen: Pen, line_color: Str, ink: Str) {
     column = Segment { from: Vector { x: at }, to: Vector { x: at, y: far } }
     row = Segment { from: Vector { y: at }, to: Vector { x: far, y: at } }
     draw_lines(pen, [column, row], line_color, 0.014)
-    draw_label(pen, column_name(i), Vector { x: at, y: -0.5 }, 0.23, ink)
-    draw_label(pen, row_name(i), Vector { x: -0.5, y: at }, 0.23, ink)
     for j in 0..=squares_across { draw_disc(pen, Vector { x: at, y: F64(j) }, 0.04, ink) }
   }
+
+  for (text, place) in edge_labels() { draw_label(pen, text, place, 0.23, ink) }
 }

@@ -16,10 +16,21 @@ pub Point is Json
 pub fn Point.place(self) -> Vector { Vector { x: F64(@x), y: F64(@y) } }
 
 // Columns are lettered from the left, and rows are numbered from the top.
-pub fn column_name(x: Line) -> Str { "ABCDEFGHI"[x..x + 1] }
-pub fn row_name(y: Line) -> Text { "{y + 1}" }
+fn column_name(x: Line) -> Str { "ABCDEFGHI"[x..x + 1] }
+fn row_name(y: Line) -> Text { "{y + 1}" }
 
 pub fn Point.name(self) -> Text { "{column_name(@x)}{row_name(@y)}" }
+
+// The letters along the top of the plate and the numbers down its left, and where each one goes.
+pub fn edge_labels() -> List<(Text, Vector)> {
+  var labels = List<(Text, Vector)>()
+  for line in 0..=squares_across {
+    labels.push((column_name(line), Vector { x: F64(line), y: -0.5 }))
+    labels.push((row_name(line), Vector { x: -0.5, y: F64(line) }))
+  }
+
+  labels
+}
 
 // A list for a sentence, such as "A2, C7 and H4".
 pub fn names_of(points: [Point]) -> Text {

@@ -29,6 +29,7 @@ test "a press on a ring or a mark never costs a peephole" {
   game = marked_game()
   expect moves_for(:scratch, tap(0.1, 1.1), game, ringed) == [:mark(Point { x: 0, y: 1 })]
   expect moves_for(:scratch, tap(4.1, 1.1), game, ringed) == [:unmark(first)]
+  expect moves_for(:scratch, tap(4.0, 1.25), game, ringed) == [:unmark(first)]
   expect moves_for(:scratch, tap(0.3, 1.3), game, ringed) == [:scratch(Square { x: 0, y: 1 })]
 }
 

@@ -17,6 +17,7 @@ test "the right marks win, with more stars for fewer peepholes" {
   wipe(tab)
   expect text_of(tab, ".verdict h2") == "You found every pin"
   expect stars(tab) == expected and text_of(tab, "#score") == words
+  expect tab.count(css(".verdict .earned")) == 4 - scratches
 }
 
 test "wiping shows the whole film and its pins, and then tells what was missed" {
@@ -28,7 +29,7 @@ test "wiping shows the whole film and its pins, and then tells what was missed" 
   wait(2s)
   expect text_of(tab, ".verdict h2, .verdict p")
     == "You found 2 of 3 pins|You missed H4.|The pins are at A2, C7 and H4."
-  expect stars(tab) == "0 of 3 stars"
+  expect stars(tab) == "0 of 3 stars" and tab.count(css(".verdict .earned")) == 0
   expect look_at(tab, 8.7, 8.7) == :glass and look_at(tab, 4.831, 3.469) == :film
   expect look_at(tab, 7.16, 4.0) == :mark and look_at(tab, 2.16, 6.0) != :mark
 
