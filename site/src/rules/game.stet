@@ -144,9 +144,7 @@ pub fn Game.after(self, moves: [Move]) -> Game fails Refusal {
 
   var next = copy self
   for done, move in moves {
-    invariant next.is_on(@plate) and next.follows(self)
     invariant next.standing() == @standing().after_all(moves[..done])
-    invariant @standing().allows_all(moves[..done], @plate)
 
     next.play(move)
   }

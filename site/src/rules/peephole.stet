@@ -28,6 +28,7 @@ pub proof fn rim_keeps_off_pins(square: Square, from: Vector, to: Vector) {
   require is_within_rim(from, square), is_within_rim(to, square)
   claim keeps_off_pins(from, to)
 
+  // Both ends are in a diamond that stops short of the corners, and so all of the line is.
   rim_is_in_diamond(from, square)
   rim_is_in_diamond(to, square)
   prove every pin: Point {

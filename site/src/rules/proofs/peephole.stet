@@ -32,7 +32,6 @@ proof fn square_is_above_tangents(x: F64) {
   claim x * x >= 0.85 * x.abs() - 0.18063
   claim x * x >= 0.148 * x.abs() - 0.00548
 
-  cases x >= 0.0
   prove (x.abs() - 0.425) * (x.abs() - 0.425) >= 0.0
   prove (x.abs() - 0.074) * (x.abs() - 0.074) >= 0.0
 }
