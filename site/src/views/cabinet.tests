@@ -31,6 +31,13 @@ test "a plate of another level is chosen, and has what the level promised" {
   expect tab.is_disabled("Next plate") == (number == 100)
 }
 
+test "a double click on a tile opens its plate, and doesn't scratch it" {
+  tab = open_game()
+  tab.click(css(".current"))
+  tab.double_click(css("#plate-12"))
+  expect text_of(tab, ".current strong, #peepholes-left") == "Plate 12|3"
+}
+
 test "repainting asks first, and then starts every plate again" {
   tab = open_game()
   mark(tab, first_pins)
