@@ -1,0 +1,48 @@
+// What the pointer does on the plate when a press is hasty, or wanders.
+import test_tabs { BrowserTab, css, wait }
+import ../player { mark, open_game, pixels, press, text_of }
+
+with test_tabs
+
+// All that the player has on the plate.
+fn standing(tab: BrowserTab) -> Text { text_of(tab, "#peepholes-left, #marks-left, #on-plate") }
+
+// Each of these buttons is over the plate, and closes the dialog that it's in.
+test "a double click that closes a dialog leaves the plate behind it alone" {
+  set_time_limit(120s)
+  (opener, closer) = each((css(".current"), css("#plate-13")), ("Wipe the paint away", "Cancel"))
+
+  tab = open_game("/?plate=13")
+  tab.click(css(each("#tool-scratch", "#tool-mark")))
+  before = standing(tab)
+  tab.click(opener)
+  expect tab.bounding_box(closer).overlaps(tab.bounding_box(css("canvas")))
+  tab.double_click(closer)
+  expect tab.count(css("dialog")) == 0 and standing(tab) == before
+}
+
+// The places are on a mark, on a ring, and either side of the line between two squares. A finger's
+// second tap seldom lands just where its first did.
+test "a double tap on the plate costs no more peepholes than a single one" {
+  set_time_limit(120s)
+  (x, y, left) = each((6.05, 6.05, "3"), (0.05, 1.2, "3"), (4.95, 1.5, "2"))
+  tab = open_game()
+  mark(tab, [(6.0, 6.0)])
+  tab.click(css("#tool-scratch"))
+  for slip in [0.0, 0.12] {
+    tab.finger_down(css("canvas"), pixels(tab, x + slip), pixels(tab, y + slip))
+    tab.finger_up()
+    wait(200ms)
+  }
+
+  expect text_of(tab, "#peepholes-left") == left
+}
+
+test "a press counts if it comes after a pause, or somewhere else" {
+  (pause, x) = each((600ms, 5.05), (0ms, 5.5))
+  tab = open_game()
+  press(tab, 4.95, 1.5)
+  wait(pause)
+  press(tab, x, 1.5)
+  expect text_of(tab, "#peepholes-left") == "1"
+}
