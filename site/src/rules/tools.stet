@@ -18,9 +18,13 @@ pub fn moves_for(tool: Tool, stroke: Stroke, game: Game, ringed: [Point]) -> Lis
     not result.any(move => move is :scratch(_))
   }
 
+  // Nor does the second half of a double click.
+  claim if stroke.is_repeat { not result.any(move => move is :scratch(_)) }
+
   // Forks are only an aid to thought, and aren't moves in the game.
   if tool == :fork { return [] }
   if tool == :mark or is_right_on(stroke.from, game.marks + ringed) { return marking(stroke, game) }
+  if stroke.is_repeat { return [] }
   if square_under(stroke.to) is some(square) { [:scratch(square)] } else { [] }
 }
 

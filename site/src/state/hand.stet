@@ -26,7 +26,7 @@ var is_using_keys = false
 pub live cursor: Vector? = if @is_using_keys { settled(@key_place, @tool) } else { none }
 
 // The pointer that's down, and where it went down. Any other finger is ignored until it's lifted.
-data Grip { pointer: Int, from: Vector }
+data Grip { pointer: Int, from: Vector, is_repeat: Bool }
 var grip: Grip? = none
 
 live stroke: Stroke? = if session.game.is_wiped {
@@ -34,7 +34,7 @@ live stroke: Stroke? = if session.game.is_wiped {
 } else if @cursor is some(at) {
   Stroke { from: at, to: at }
 } else {
-  @aim.map(to => Stroke { from: @grip?.from else to, to })
+  @aim.map(to => Stroke { from: @grip?.from else to, to, is_repeat: @grip?.is_repeat else false })
 }
 
 // What would happen if the stroke ended now.
@@ -65,9 +65,9 @@ pub fn choose(chosen: Tool) {
   let_go()
 }
 
-pub fn press(pointer: Int, place: Vector) {
+pub fn press(pointer: Int, place: Vector, is_repeat: Bool) {
   if is_other(pointer) { return }
-  @grip = Grip { pointer, from: place }
+  @grip = Grip { pointer, from: place, is_repeat }
   if session.outcome is some(outcome) { tug.grab(outcome.layout.pins, place) }
   move_to(pointer, place)
 }

@@ -4,12 +4,21 @@ import ../picture/scene { animate }
 import ../rules/cursor { describe_cursor, describe_plate }
 import ../rules/geometry { Vector }
 import ../rules/grid { margin, plate_width }
+import ../state/clicks
 import ../state/hand
 import ../state/session
 import ../state/showing
 
 fn place_of(event: PointerEvent) -> Vector {
   Vector { x: event.x, y: event.y } * (plate_width / event.width) - Vector { x: margin, y: margin }
+}
+
+fn take_press(event: PointerEvent) {
+  first_half = clicks.first_half(event)
+
+  // The rest of a double click was meant for the dialog that its first half closed.
+  if first_half is some(click) and not click.was_on_plate { return }
+  hand.press(event.id, place_of(event), is_repeat: first_half is not none)
 }
 
 fn take_key(event: KeyEvent) {
@@ -36,7 +45,7 @@ pub view Plate() {
       aria-label="The plate. Use the arrow keys and Enter."
       aria-describedby="on-plate"
       on.mount={await animate(element, () => showing.scene)}
-      on.pointerdown={if event.button == 0 { hand.press(event.id, place_of(event)) }}
+      on.pointerdown={if event.button == 0 { take_press(event) }}
       on.pointermove={hand.move_to(event.id, place_of(event))}
       on.pointerup={hand.release(event.id, place_of(event))}
       on.pointercancel={hand.cancel(event.id)}
