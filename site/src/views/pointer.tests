@@ -1,6 +1,6 @@
 // What the pointer does on the plate when a press is hasty, or wanders.
 import test_tabs { BrowserTab, css, wait }
-import ../player { mark, open_game, pixels, press, text_of }
+import ../player { drag, mark, open_game, pixels, press, text_of }
 
 with test_tabs
 
@@ -45,4 +45,11 @@ test "a press counts if it comes after a pause, or somewhere else" {
   wait(pause)
   press(tab, x, 1.5)
   expect text_of(tab, "#peepholes-left") == "1"
+}
+
+test "a press that lands beside a ring, and slides onto it, marks it" {
+  tab = open_game()
+  drag(tab, (0.3, 1.2), (0.0, 1.0))
+  expect text_of(tab, "#peepholes-left") == "3"
+    and text_of(tab, "#on-plate").ends_with("Marked: A2.")
 }
