@@ -13,9 +13,12 @@ pub fn moves_for(tool: Tool, stroke: Stroke, game: Game, ringed: [Point]) -> Lis
   claim not result.has(:wipe)
   claim if result.any(move => move is :scratch(_)) { tool == :scratch and result.size == 1 }
 
-  // A press right on a ring or a mark never costs a peephole. Both are drawn smaller than this.
-  claim if (game.marks + ringed).any(point => gap(spot(point), stroke.from) <= 0.25) {
-    not result.any(move => move is :scratch(_))
+  // A stroke that begins or ends right on a ring or a mark never costs a peephole. Both are drawn
+  // smaller than this.
+  claim every end in [stroke.from, stroke.to] {
+    if (game.marks + ringed).any(point => gap(spot(point), end) <= 0.25) {
+      not result.any(move => move is :scratch(_))
+    }
   }
 
   // Nor does the second half of a double click.
