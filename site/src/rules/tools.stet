@@ -26,15 +26,20 @@ pub fn moves_for(tool: Tool, stroke: Stroke, game: Game, ringed: [Point]) -> Lis
 
   // Forks are only an aid to thought, and aren't moves in the game.
   if tool == :fork { return [] }
-  if tool == :mark or is_right_on(stroke.from, game.marks + ringed) { return marking(stroke, game) }
+  likely_pins = game.marks + ringed
+  if tool == :mark or right_under(stroke.from, likely_pins) is not none {
+    return marking(stroke, game)
+  }
+
+  if right_under(stroke.to, likely_pins) is some(point) { return [:mark(point)] }
   if stroke.is_repeat { return [] }
   if square_under(stroke.to) is some(square) { [:scratch(square)] } else { [] }
 }
 
 // Someone who presses right on a ring or a mark is thinking of a pin, whichever tool they hold, and
 // would be sorry to lose a peephole for it.
-fn is_right_on(place: Vector, likely_pins: [Point]) -> Bool {
-  likely_pins.any(point => point.place().distance_to(place) < 0.28)
+fn right_under(place: Vector, likely_pins: [Point]) -> Point? {
+  likely_pins.first_where(point => point.place().distance_to(place) < 0.28)
 }
 
 // A stroke that starts on a mark lifts it or moves it, and any other puts one down.

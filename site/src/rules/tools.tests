@@ -33,6 +33,13 @@ test "a press on a ring or a mark never costs a peephole" {
   expect moves_for(:scratch, tap(0.3, 1.3), game, ringed) == [:scratch(Square { x: 0, y: 1 })]
 }
 
+test "a stroke that slides onto a ring marks it, and one that slides onto a mark doesn't lift it" {
+  game = marked_game()
+  expect moves_for(:scratch, drag(0.5, 1.5, 0.1, 1.1), game, ringed) == [:mark(ringed[0])]
+  expect moves_for(:scratch, drag(4.3, 1.3, 4.0, 1.0), game, ringed) == [:mark(first)]
+  expect moves_for(:scratch, drag(4.3, 1.3, 0.0, 1.0), game, ringed) == [:mark(ringed[0])]
+}
+
 test "a mark is dragged to a free point, but not onto another or off the plate" {
   game = marked_game()
   expect moves_for(:mark, drag(4.0, 1.0, 7.6, 8.4), game, ringed)
