@@ -23,10 +23,10 @@ pub fn press(tab: BrowserTab, x: F64, y: F64) {
   tab.pointer_up()
 }
 
-pub fn drag(tab: BrowserTab, from: (F64, F64), to: (F64, F64)) {
+pub fn drag(tab: BrowserTab, from: (F64, F64), to: (F64, F64), via: [(F64, F64)] = []) {
   point(tab, from.0, from.1)
   tab.pointer_down()
-  point(tab, to.0, to.1)
+  for (x, y) in via + [to] { point(tab, x, y) }
   tab.pointer_up()
 }
 

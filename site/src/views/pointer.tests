@@ -1,6 +1,6 @@
 // What the pointer does on the plate when a press is hasty, or wanders.
 import test_tabs { BrowserTab, css, wait }
-import ../player { drag, mark, open_game, pixels, press, text_of }
+import ../player { drag, first_pins, mark, open_game, pixels, press, text_of }
 
 with test_tabs
 
@@ -52,4 +52,11 @@ test "a press that lands beside a ring, and slides onto it, marks it" {
   drag(tab, (0.3, 1.2), (0.0, 1.0))
   expect text_of(tab, "#peepholes-left") == "3"
     and text_of(tab, "#on-plate").ends_with("Marked: A2.")
+}
+
+test "a mark that's tried on the next point, and brought back, stays" {
+  tab = open_game()
+  mark(tab, first_pins)
+  drag(tab, (2.0, 6.0), (2.0, 6.0), via: [(2.0, 7.0)])
+  expect text_of(tab, "#marks-left, #comparison") == "Same length|0"
 }
