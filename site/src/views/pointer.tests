@@ -60,3 +60,20 @@ test "a mark that's tried on the next point, and brought back, stays" {
   drag(tab, (2.0, 6.0), (2.0, 6.0), via: [(2.0, 7.0)])
   expect text_of(tab, "#marks-left, #comparison") == "Same length|0"
 }
+
+// The fork is at the junction, where one of its arms rings C7.
+test "a drag that ends where it began changes nothing, wherever it has been" {
+  set_time_limit(120s)
+  (tool, start) =
+    each(("#tool-fork", (2.66, 3.94)), ("#tool-mark", (6.0, 6.0)), ("#tool-scratch", (6.0, 6.0)))
+  detour = each([(0.6, 0.0)], [(0.0, 2.0), (0.01, 0.0)], [(6.5, 0.0), (1.0, 1.0)])
+  tab = open_game()
+  press(tab, 4.5, 3.5)
+  mark(tab, [(6.0, 6.0)])
+  tab.click(css("#tool-fork"))
+  press(tab, 2.6, 3.9)
+  tab.click(css(tool))
+  before = standing(tab)
+  drag(tab, start, start, via: detour.map(((x, y)) => (start.0 + x, start.1 + y)))
+  expect before.contains("Ringed: A2, C7 and H4. Marked: G7.") and standing(tab) == before
+}
