@@ -1,7 +1,23 @@
 import ./geometry { Vector }
+import ./grid { nearest_point }
 
 // The pointer went down at `from`, and is now at `to`. They're the same while it hovers.
-// A repeat is the second half of a double click or tap.
-pub data Stroke { from: Vector, to: Vector, is_repeat: Bool = false }
+pub data Stroke {
+  from: Vector,
+  to: Vector,
 
-pub fn Stroke.is_tap(self) -> Bool { @from.distance_to(@to) < 0.1 }
+  // Whether it's the second half of a double click or tap.
+  is_repeat: Bool = false,
+
+  // These stay true if the pointer comes back, so that a drag is never taken for a tap.
+  has_moved: Bool = false,
+  has_left_point: Bool = false,
+}
+
+pub fn Stroke.is_tap(self) -> Bool { not @has_moved and @from.distance_to(@to) < 0.1 }
+
+pub fn Stroke.go_to(edit self, place: Vector) {
+  @to = place
+  @has_moved = not @is_tap()
+  if nearest_point(place) != nearest_point(@from) { @has_left_point = true }
+}

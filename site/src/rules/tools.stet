@@ -46,7 +46,10 @@ fn right_under(place: Vector, likely_pins: [Point]) -> Point? {
 fn marking(stroke: Stroke, game: Game) -> List<Move> {
   target = nearest_point(stroke.to) else return []
   if nearest_point(stroke.from) is some(held) and game.marks.has(held) {
-    if held == target { return [:unmark(held)] }
+    if held == target {
+      return if stroke.has_left_point { [] } else { [:unmark(held)] }
+    }
+
     if not game.marks.has(target) { return [:unmark(held), :mark(target)] }
   }
 

@@ -25,16 +25,18 @@ var key_place = Vector { x: 4.0, y: 4.0 }
 var is_using_keys = false
 pub live cursor: Vector? = if @is_using_keys { settled(@key_place, @tool) } else { none }
 
-// The pointer that's down, and where it went down. Any other finger is ignored until it's lifted.
-data Grip { pointer: Int, from: Vector, is_repeat: Bool }
+// The pointer that's down, and its stroke so far. Any other finger is ignored until it's lifted.
+data Grip { pointer: Int, stroke: Stroke }
 var grip: Grip? = none
 
 live stroke: Stroke? = if session.game.is_wiped {
   none
 } else if @cursor is some(at) {
   Stroke { from: at, to: at }
+} else if @grip is some(grip) {
+  grip.stroke
 } else {
-  @aim.map(to => Stroke { from: @grip?.from else to, to, is_repeat: @grip?.is_repeat else false })
+  @aim.map(at => Stroke { from: at, to: at })
 }
 
 // What would happen if the stroke ended now.
@@ -67,7 +69,7 @@ pub fn choose(chosen: Tool) {
 
 pub fn press(pointer: Int, place: Vector, is_repeat: Bool) {
   if is_other(pointer) { return }
-  @grip = Grip { pointer, from: place, is_repeat }
+  @grip = Grip { pointer, stroke: Stroke { from: place, to: place, is_repeat } }
   if session.outcome is some(outcome) { tug.grab(outcome.layout.pins, place) }
   move_to(pointer, place)
 }
@@ -76,7 +78,10 @@ pub fn move_to(pointer: Int, place: Vector) {
   if is_other(pointer) { return }
   @aim = place
   @is_using_keys = false
-  if @grip is not none { tug.pull_to(place) }
+  if edit @grip is some(grip) {
+    grip.stroke.go_to(place)
+    tug.pull_to(place)
+  }
 }
 
 pub fn release(pointer: Int, place: Vector) {

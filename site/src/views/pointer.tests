@@ -77,3 +77,10 @@ test "a drag that ends where it began changes nothing, wherever it has been" {
   drag(tab, start, start, via: detour.map(((x, y)) => (start.0 + x, start.1 + y)))
   expect before.contains("Ringed: A2, C7 and H4. Marked: G7.") and standing(tab) == before
 }
+
+test "a press that wobbles still lifts a mark" {
+  tab = open_game()
+  mark(tab, first_pins)
+  drag(tab, (2.0, 6.0), (2.1, 6.0), via: [(2.3, 6.3)])
+  expect text_of(tab, "#on-plate").ends_with("Marked: A2 and H4.")
+}
