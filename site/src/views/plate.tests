@@ -31,6 +31,18 @@ test "the keyboard can put a fork on a crossing" {
   expect text_of(tab, "#on-plate").ends_with("Ringed: A2, C7 and H4.")
 }
 
+// The cursor starts at E5. A tripod on a base of 4 with a height of 5 is 5 + 2√3 long.
+test "after the wipe, the keyboard can pull a pin" {
+  set_time_limit(120s)
+  tab = open_game()
+  mark(tab, first_pins)
+  wipe(tab)
+  tab.focus(css("canvas"))
+  type_keys(tab, "enter up right right right enter left left left up up")
+  wait(2s)
+  expect text_of(tab, "#hidden-length, #at-cursor") == "Point E2|8.46"
+}
+
 test "Escape, or a change of tool, drops a stroke that's under way" {
   tab = open_game()
   point(tab, 5.5, 5.5)
