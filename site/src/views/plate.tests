@@ -43,6 +43,50 @@ test "after the wipe, the keyboard can pull a pin" {
   expect text_of(tab, "#hidden-length, #at-cursor") == "Point E2|8.46"
 }
 
+fn walk(tab: BrowserTab, from: (F64, F64), to: (F64, F64)) {
+  (across, down) = ((to.0 - from.0).to_int_clamped(-8, 8), (to.1 - from.1).to_int_clamped(-8, 8))
+  for _ in 0..across.abs() {
+    tab.press(if across < 0 { "left" } else { "right" })
+  }
+
+  for _ in 0..down.abs() {
+    tab.press(if down < 0 { "up" } else { "down" })
+  }
+}
+
+// The second pin is pulled right onto the third.
+test "the keyboard pulls each pin as the pointer does, whichever tool was last held" {
+  set_time_limit(120s)
+  (pin, target, tool, last_key) = each(
+    (first_pins[0], (8.0, 8.0), "1", "enter"),
+    (first_pins[1], first_pins[2], "2", "escape"),
+    (first_pins[2], (0.0, 7.0), "3", "tab"),
+  )
+  tab = open_game()
+  mark(tab, first_pins)
+  tab.press(tool)
+  wipe(tab)
+  point(tab, pin.0, pin.1)
+  tab.pointer_down()
+  point(tab, target.0, target.1)
+  pulled = text_of(tab, "#hidden-length")
+  tab.pointer_up()
+  wait(2s)
+
+  type_keys(tab, "enter")
+  walk(tab, (4.0, 4.0), pin)
+  type_keys(tab, "space")
+  walk(tab, pin, target)
+  wait(2s)
+  expect pulled != "10.57" and text_of(tab, "#hidden-length") == pulled
+
+  // One of the cursor's ticks is above it, and is white at its edge.
+  expect color(tab, target.0 + 0.033, target.1 - 0.35).r > 200
+  type_keys(tab, last_key)
+  wait(2s)
+  expect text_of(tab, "#hidden-length") == "10.57" and stars(tab) == "3 of 3 stars"
+}
+
 test "Escape, or a change of tool, drops a stroke that's under way" {
   tab = open_game()
   point(tab, 5.5, 5.5)
