@@ -56,12 +56,16 @@ pub fn animate(canvas: HTMLCanvasElement, current_scene: fn() -> Scene) {
 fn draw(pen: Pen, scene: Scene, motion: Motion, surfaces: Surfaces) {
   fit_to_plate(pen)
   if motion.wipe_progress() < 1.0 { draw_painted(pen, scene, motion, surfaces) }
-  bare = scene.bare else return
+  if scene.bare is some(bare) { draw_wiped(pen, bare, scene.marks, motion, surfaces) }
+  if scene.cursor is some(place) { draw_cursor(pen, place) }
+}
+
+fn draw_wiped(pen: Pen, bare: Bare, marks: [Point], motion: Motion, surfaces: Surfaces) {
   blade = blade_at(motion.wipe_progress())
   pen.save()
   clip_behind(pen, blade)
   lay(pen, surfaces.glass)
-  draw_bare(pen, bare, scene.marks, motion.seconds)
+  draw_bare(pen, bare, marks, motion.seconds)
   pen.restore()
   draw_squeegee(pen, blade)
 }
@@ -78,5 +82,4 @@ fn draw_painted(pen: Pen, scene: Scene, motion: Motion, surfaces: Surfaces) {
   if scene.sketch is some(film) { draw_sketch(pen, film) }
   for point in scene.marks { draw_mark(pen, point) }
   if scene.preview is some(move) { draw_preview(pen, move) }
-  if scene.cursor is some(place) { draw_cursor(pen, place) }
 }

@@ -23,7 +23,10 @@ var aim: Vector? = none
 // Where the arrow keys have got to. It stands in for the pointer until the pointer moves.
 var key_place = Vector { x: 4.0, y: 4.0 }
 var is_using_keys = false
-pub live cursor: Vector? = if @is_using_keys { settled(@key_place, @tool) } else { none }
+pub live cursor: Vector? = if @is_using_keys { settled(@key_place, @cursor_tool) } else { none }
+
+// Once the paint is gone, the cursor goes from point to point, since that's where the pins are.
+pub live cursor_tool: Tool = if session.game.is_wiped { :mark } else { @tool }
 
 // The pointer that's down, and its stroke so far. Any other finger is ignored until it's lifted.
 data Grip { pointer: Int, stroke: Stroke }
@@ -70,14 +73,18 @@ pub fn choose(chosen: Tool) {
 pub fn press(pointer: Int, place: Vector, is_repeat: Bool) {
   if is_other(pointer) { return }
   @grip = Grip { pointer, stroke: Stroke { from: place, to: place, is_repeat } }
+  @is_using_keys = false
   if session.outcome is some(outcome) { tug.grab(outcome.layout.pins, place) }
   move_to(pointer, place)
 }
 
 pub fn move_to(pointer: Int, place: Vector) {
   if is_other(pointer) { return }
-  @aim = place
+
+  // The pointer takes over, so a pin that the keys were pulling is let go.
+  if @is_using_keys { tug.spring_back() }
   @is_using_keys = false
+  @aim = place
   if edit @grip is some(grip) {
     grip.stroke.go_to(place)
     tug.pull_to(place)
@@ -97,14 +104,19 @@ fn finish_stroke() {
 }
 
 pub fn step_cursor(direction: Vector) {
-  let_go()
-  if @is_using_keys { @key_place = stepped(@key_place, direction, @tool) }
+  if @is_using_keys { @key_place = stepped(@key_place, direction, @cursor_tool) } else { let_go() }
   @is_using_keys = true
+  if tug.is_held { tug.pull_to(@key_place) }
 }
 
 // The first key only shows the cursor, so that a peephole isn't spent on a square that's unseen.
 pub fn press_at_cursor() {
-  if @is_using_keys { finish_stroke() } else { step_cursor(Vector {}) }
+  place = @cursor else return step_cursor(Vector {})
+  if session.outcome is some(outcome) and not tug.is_held {
+    tug.grab(outcome.layout.pins, place)
+  } else {
+    finish_stroke()
+  }
 }
 
 // A button that's let go in another window is never reported, so the stroke ends with the focus.

@@ -6,6 +6,7 @@ import ../rules/grid { Point, places, squares_across }
 data Pull { pin: Point, offset: Vector }
 
 var pull: Pull? = none
+pub live is_held = @pull is not none and not spring_back.running
 
 const grab_reach = 0.6
 

@@ -30,7 +30,10 @@ pub view Help(on.close) {
       "Finding every pin earns a star, and each peephole that you save earns another, up to three."
     </p>
     <shortcuts.Sheet commands={commands}/>
-    <p class="muted">"On the plate, the arrow keys move a cursor, and Enter or Space presses."</p>
+    <p class="muted">
+      "On the plate, the arrow keys move a cursor, and Enter or Space presses. After the wipe, "
+      "that picks up a pin or lets it go."
+    </p>
   </Sheet>
 }
 

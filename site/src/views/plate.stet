@@ -54,7 +54,7 @@ pub view Plate() {
       on.blur={hand.lose_focus()}
     ></canvas>
     <p id="at-cursor" class="sr-only" aria-live="polite">
-      if hand.cursor is some(place) { {describe_cursor(place, hand.tool)} }
+      if hand.cursor is some(place) { {describe_cursor(place, hand.cursor_tool)} }
     </p>
     <p id="on-plate" class="sr-only" aria-live="polite">
       {describe_plate(session.sights, hand.ringed, session.game.marks)}

@@ -41,6 +41,11 @@ test "after the wipe, the keyboard can pull a pin" {
   type_keys(tab, "enter up right right right enter left left left up up")
   wait(2s)
   expect text_of(tab, "#hidden-length, #at-cursor") == "Point E2|8.46"
+
+  // The pointer takes over, and the pin isn't left hanging.
+  point(tab, 6.0, 6.0)
+  wait(2s)
+  expect text_of(tab, "#hidden-length") == "10.57"
 }
 
 fn walk(tab: BrowserTab, from: (F64, F64), to: (F64, F64)) {
