@@ -98,3 +98,10 @@ test "the game can be played when nothing can be saved" {
   press(tab, 5.5, 5.5)
   expect text_of(tab, "#peepholes-left") == "1"
 }
+
+// A test can't kill the browser, but only this area outlasts that.
+test "a move is saved where a crash can't undo it" {
+  tab = open_game()
+  press(tab, 2.5, 3.5)
+  expect (tab.stored(:unsent, "peepholes") else "").contains(`"scratched":[{"x":2,"y":3}]`)
+}
