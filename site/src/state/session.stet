@@ -7,7 +7,10 @@ import ../rules/plates { PlateNumber, deal }
 import ../rules/progress { Progress }
 import ../rules/rulers { rulers_for }
 
-live saved = storage.slot("peepholes", Progress())
+// Only `:unsent` outlasts a browser that's killed. Earlier releases saved in `:local`, and a game
+// that's there is carried over by the first move.
+live saved_earlier = storage.slot("peepholes", Progress())
+live saved = storage.slot("peepholes", @saved_earlier.value, area: :unsent)
 pub live progress = @saved.value
 
 // The address names the plate, so that it can be sent to a friend. Without one, the page takes up

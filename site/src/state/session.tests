@@ -1,4 +1,4 @@
-import test_tabs { css, wait }
+import test_tabs { css, open_blank_tab, wait }
 import ../player { first_pins, look_at, mark, open_game, point, press, stars, text_of, wipe }
 
 with test_tabs
@@ -104,4 +104,25 @@ test "a move is saved where a crash can't undo it" {
   tab = open_game()
   press(tab, 2.5, 3.5)
   expect (tab.stored(:unsent, "peepholes") else "").contains(`"scratched":[{"x":2,"y":3}]`)
+}
+
+test "a game that an earlier release saved is carried on, and stays gone after a repaint" {
+  set_time_limit(120s)
+  tab = open_blank_tab()
+  tab.set_frame_rate(4)
+  tab.store(
+    :local,
+    "peepholes",
+    `{"last_played":26,"attempts":[[1,{"is_wiped":true}],[26,{"scratched":[{"x":0,"y":7}]}]]}`,
+  )
+  tab.visit("/")
+  press(tab, 7.5, 0.5)
+  tab.reload()
+  tab.click(css(".current"))
+  expect text_of(tab, ".current strong, #wiped-count, #peepholes-left")
+    == "Plate 26|1 of 100 wiped|2"
+  tab.click("Repaint every plate")
+  tab.click("Repaint")
+  tab.reload()
+  expect text_of(tab, ".current strong, #peepholes-left") == "Plate 1|3"
 }
