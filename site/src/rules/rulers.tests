@@ -1,3 +1,4 @@
+import ./film { Film }
 import ./grid { Gap, Square, all_squares, places }
 import ./peephole { look }
 import ./plates { deal }
@@ -18,6 +19,19 @@ test "an empty peephole has no ruler" { expect tripod_rulers([(6, 6)]).is_empty(
 
 test "a ruler runs on past a junction and a pin that haven't been seen" {
   expect tripod_rulers([(3, 3)]).map(ends) == ["3.00,-0.30 to 3.00,8.30"]
+}
+
+// A ruler's body is drawn to the right of its span, as you go from `from` to `to`.
+test "the side that a ruler lies on doesn't tell which end of its wall has the pin" {
+  (pin, junction) = (Vector { x: 0.0, y: 1.0 }, Vector { x: 4.0, y: 2.2 })
+  headings = [Segment { from: pin, to: junction }, Segment { from: junction, to: pin }].flat_map(
+    wall => {
+      rulers = rulers_for([look(Film { walls: [wall] }, Square { x: 1, y: 1 })])
+      rulers.map(ruler => ruler.span.direction().x > 0.0)
+    }
+  )
+
+  expect headings.size == 2 and headings[0] == headings[1]
 }
 
 test "two views of one wall share a ruler" { expect tripod_rulers([(3, 3), (2, 4)]).size == 1 }
