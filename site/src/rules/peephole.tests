@@ -85,3 +85,25 @@ test "a peephole shows all the film that's inside its rim, and no more" (pins: [
 test "on every plate, every square shows all the film that's inside its rim, and no more" {
   expect_exact_views(deal(each(1..=100)).layout.film)
 }
+
+// The search lists the walls outward from the first pin, which the player mustn't be able to tell.
+fn expect_same_views_from_either_end(film: Film) {
+  turned = Film { ..film, walls: film.walls.map(wall => Segment { from: wall.to, to: wall.from }) }
+  for square in grid.all_squares() {
+    (pieces, others) = (look(film, square).pieces, look(turned, square).pieces)
+    expect pieces.size == others.size
+    for i, piece in pieces {
+      expect apart(piece.from, others[i].from) < 1e-10 and apart(piece.to, others[i].to) < 1e-10
+    }
+  }
+}
+
+test "a view is the same whichever way its walls run" (pins: [Point; 4]) {
+  if grid.are_distinct(pins) {
+    expect_same_views_from_either_end(shortest_film(places(pins)))
+  }
+}
+
+test "on every plate, a view is the same whichever way its walls run" {
+  expect_same_views_from_either_end(deal(each(1..=100)).layout.film)
+}
