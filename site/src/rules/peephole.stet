@@ -3,7 +3,7 @@ import ./brief {
   gap, is_on_plate, is_ordinary, is_within_rim, keeps_off_pins, middle, part_way, spot, touching,
 }
 import ./film { Film }
-import ./geometry { Segment, Vector }
+import ./geometry { Segment, Vector, hair }
 import ./grid { Point, Square }
 
 part proofs/peephole
@@ -87,10 +87,17 @@ fn visible_piece(wall: Segment, square: Square) -> Segment? {
     wall.distance_across(center) < radius and 0.0 < wall.distance_along(center) < wall.length()
   if not (starts_inside or ends_inside or passes_through) { return none }
   chord = chord_along(wall, square)
-  Segment {
-    from: if starts_inside { wall.from } else { chord.from },
-    to: if ends_inside { wall.to } else { chord.to },
-  }
+  left_to_right(
+    if starts_inside { wall.from } else { chord.from },
+    if ends_inside { wall.to } else { chord.to },
+  )
+}
+
+// Walls run outward from the first pin. A piece that kept that direction would hint at which end
+// has a pin, by the side that its ruler lies on. An upright piece runs from top to bottom.
+fn left_to_right(a: Vector, b: Vector) -> Segment {
+  is_in_order = if (b.x - a.x).abs() < hair { a.y <= b.y } else { a.x < b.x }
+  if is_in_order { Segment { from: a, to: b } } else { Segment { from: b, to: a } }
 }
 
 // From where the wall's line enters the rim, to where it leaves.

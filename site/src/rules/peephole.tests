@@ -61,10 +61,16 @@ fn chord_of(wall: Segment, square: Square) -> Segment? {
 
 fn apart(a: Vector, b: Vector) -> F64 { (a.x - b.x).hypot(a.y - b.y) }
 
+// The wall from its left end, or from its top if it's upright.
+fn rightward(wall: Segment) -> Segment {
+  ends = [wall.from, wall.to].sorted_by(end => end.x + end.y * 1e-9)
+  Segment { from: ends[0], to: ends[1] }
+}
+
 fn expect_exact_views(film: Film) {
   for square in grid.all_squares() {
     sight = look(film, square)
-    chords = film.walls.filter_map(wall => chord_of(wall, square))
+    chords = film.walls.filter_map(wall => chord_of(rightward(wall), square))
     expect sight.pieces.size == chords.size
     for i, piece in sight.pieces {
       expect apart(piece.from, chords[i].from) < 1e-10 and apart(piece.to, chords[i].to) < 1e-10
