@@ -52,6 +52,14 @@ test "the shortest film is as long as sliding junctions find" (pairs: [(Step, St
   expect shortest_film(spots(pins)).length().is_near(settled[0], 0.002)
 }
 
+// The keyboard pulls a pin from point to point, so it often stands right on another.
+test "a pin that's pulled onto another adds nothing to the film" (pairs: [(Step, Step); 4]) {
+  pins = spots(pairs.map(((x, y)) => (Int(x), Int(y))))
+  at = each(0..=4)
+  doubled = pins[..at] + [pins[each(0..4)]] + pins[at..]
+  expect shortest_film(doubled).length().is_near(shortest_film(pins).length(), 1e-9)
+}
+
 // A rival that's missing would let a near tie through, and one that's unsound or listed twice would
 // reject a fair layout.
 fn expect_every_film(pairs: [(Int, Int)]) {
