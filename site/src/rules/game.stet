@@ -1,5 +1,6 @@
-// One player's try at one plate. The plate is private to this file, so until the paint is wiped,
-// the page can learn of it only what `sights`, `film_length` and the counts give.
+// One player's try at one plate. The plate is private to this file, so until the paint is wiped, a
+// Game gives only `sights`, `film_length` and the counts. The page could still peek by `after` or
+// by dealing the plate again, and only its tests see that it doesn't.
 import ./brief { keeps_off_pins, touching }
 import ./grid { Point, Square, are_distinct }
 import ./layout { Layout }

@@ -41,7 +41,7 @@ pub proof fn rim_keeps_off_pins(square: Square, from: Vector, to: Vector) {
   }
 }
 
-// The pieces are cut off at the peephole's rim, so a Sight holds no more than the player can see.
+// The pieces are cut off at the peephole's rim, so a Sight holds no film that the player can't see.
 pub data Sight { square: Square, pieces: List<Segment>, junctions: List<Vector> }
 
 pub fn look(film: Film, square: Square) -> Sight {

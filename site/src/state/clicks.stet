@@ -6,7 +6,7 @@ import ../rules/geometry { Vector }
 const longest_pause_ms = 500.0
 const widest_slip_pixels = 20.0
 
-// `pixel` is measured from the window's corner.
+// Where in the window a click ended, and when.
 pub data Click { pixel: Vector, time_stamp: F64, was_on_plate: Bool }
 
 var latest: Click? = none
