@@ -1,6 +1,6 @@
 // The rules' own tests say what the peepholes give. These see that all of it reaches the canvas.
 import test_tabs { BrowserTab, css, wait }
-import ../player { color, look_at, open_game, point, press }
+import ../player { color, look_at, open_game, point, press, shows_near }
 import ../rules/grid { all_points, all_squares, square_under }
 import ../rules/peephole { look }
 import ../rules/plates { deal }
@@ -49,6 +49,19 @@ test "with every peephole spent, each one is drawn with its walls, rulers and ri
   spans = rulers_for(sights).map(ruler => ruler.span)
   expect spans.size == film.walls.size
   expect all_points().filter(it => is_ringed(tab, it.place())) == grazed_points(spans)
+}
+
+test "on a plate with the most walls, each of the seven gets its ruler" {
+  set_time_limit(120s)
+  film = deal(60).layout.film
+  tab = open_game("/?plate=60")
+  for junction in film.junctions { press(tab, junction.x, junction.y) }
+  point(tab, -0.6, 4.0)
+  wait(2s)
+  expect film.walls.size == 7
+  for wall in film.walls {
+    expect shows_near(tab, (wall.from.x + wall.to.x) / 2.0, (wall.from.y + wall.to.y) / 2.0, :ruler)
+  }
 }
 
 test "the point that a fork's arm grazes is ringed" {
