@@ -30,6 +30,11 @@ pub fn drag(tab: BrowserTab, from: (F64, F64), to: (F64, F64), via: [(F64, F64)]
   tab.pointer_up()
 }
 
+// The places of grid points that are given by name, as in "A2 C7".
+pub fn named(names: Str) -> List<(F64, F64)> {
+  names.split(' ').list().map(name => (F64(name[0] - 'A'), F64(name[1] - '1')))
+}
+
 pub fn mark(tab: BrowserTab, points: [(F64, F64)]) {
   tab.click(css("#tool-mark"))
   for (x, y) in points { press(tab, x, y) }

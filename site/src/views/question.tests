@@ -1,0 +1,64 @@
+// Whether the page asks before it wipes, and in what words.
+import test_tabs { BrowserTab, css, wait }
+import ../player { drag, look_at, mark, named, open_game, press, stars, text_of }
+
+with test_tabs
+
+const misfit = "Your film doesn’t match the peepholes, and the paint won’t go back on."
+
+// Presses the button, and gives what's said under the question, or none if it isn't asked.
+fn try_to_wipe(tab: BrowserTab) -> Text? {
+  tab.click("Wipe the paint away")
+  wait(2s)
+  if tab.is_visible("Wipe the paint already?") { text_of(tab, "dialog p") } else { none }
+}
+
+test "marks that don't match a peephole are asked about, and Cancel changes nothing" {
+  set_time_limit(120s)
+  tab = open_game()
+  mark(tab, named("A2 D7 H4"))
+  saved = tab.stored(:unsent, "peepholes")
+  expect try_to_wipe(tab) == misfit
+  tab.click("Cancel")
+  tab.reload()
+  wait(1s)
+  expect tab.stored(:unsent, "peepholes") == saved and look_at(tab, 7.5, 7.5) == :paint
+  expect text_of(tab, "#on-plate").ends_with("Marked: A2, D7 and H4.")
+  expect text_of(tab, "#peepholes-left") == "3"
+  drag(tab, (3.0, 6.0), (2.0, 6.0))
+  expect try_to_wipe(tab) is none and stars(tab) == "3 of 3 stars"
+}
+
+test "the right length isn't enough, even while the advice is about forks" {
+  tab = open_game()
+  mark(tab, named("B2 D7 I4"))
+  expect text_of(tab, "#comparison") == "Same length"
+  tab.click(css("#tool-fork"))
+  expect try_to_wipe(tab) == misfit
+  tab.click("Wipe it")
+  wait(2s)
+  expect text_of(tab, ".verdict h2") == "You found 0 of 3 pins"
+}
+
+test "a film of the wrong length is asked about, with the readout's figure" {
+  tab = open_game("/?plate=77")
+  mark(tab, named("A5 B1 E9 F7 G3"))
+  expect text_of(tab, "#comparison") == "0.82 too long"
+  expect try_to_wipe(tab) == "Your film is 0.82 too long, and the paint won’t go back on."
+  tab.click("Cancel")
+  wait(1s)
+  press(tab, 4.0, 8.0)
+  expect try_to_wipe(tab) == "You still have 1 pin to mark, and the paint won’t go back on."
+}
+
+// The pin is at E8.
+test "wrong marks that fit all the evidence aren't asked about, any more than the right ones" {
+  set_time_limit(120s)
+  (last, result) = each(("G8", "You found 4 of 5 pins"), ("E8", "You found every pin"))
+  tab = open_game("/?plate=77")
+  press(tab, 4.5, 3.5)
+  press(tab, 1.5, 2.5)
+  mark(tab, named("A5 B1 F7 G3 {last}"))
+  expect text_of(tab, "#hidden-length, #sketch-length, #peepholes-left") == "13.91|13.91|5"
+  expect try_to_wipe(tab) is none and text_of(tab, ".verdict h2") == result
+}
