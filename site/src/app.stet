@@ -1,6 +1,7 @@
 // A puzzle in which the player finds hidden pins, through a few peepholes onto a soap film.
 import widgets/dialog
 import widgets/shortcuts
+import ./rules/doubt { doubt_about }
 import ./state/hand
 import ./state/session
 import ./views/coach { Coach }
@@ -15,6 +16,11 @@ import ./views/verdict { Verdict, WipeButton }
 // What's saved changes only by a move, or by repainting every plate once the player has said yes.
 claim never uses Storage.set except [session.play, session.repaint_all]
 claim before session.repaint_all() { dialog.confirm returned true }
+
+// The paint comes off only if the player has said yes, or nothing shows their marks to be wrong.
+claim before session.play(moves) {
+  not moves.has(:wipe) or dialog.confirm returned true or doubt_about returned none
+}
 
 view Page() {
   var listener = shortcuts.Listener()

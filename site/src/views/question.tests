@@ -1,6 +1,6 @@
 // Whether the page asks before it wipes, and in what words.
 import test_tabs { BrowserTab, css, wait }
-import ../player { drag, look_at, mark, named, open_game, press, stars, text_of }
+import ../player { drag, first_pins, look_at, mark, named, open_game, point, press, stars, text_of }
 
 with test_tabs
 
@@ -61,4 +61,50 @@ test "wrong marks that fit all the evidence aren't asked about, any more than th
   mark(tab, named("A5 B1 F7 G3 {last}"))
   expect text_of(tab, "#hidden-length, #sketch-length, #peepholes-left") == "13.91|13.91|5"
   expect try_to_wipe(tab) is none and text_of(tab, ".verdict h2") == result
+}
+
+// Plate 76's film is 17.23 long, and the peephole in its top left square shows nothing. A press on
+// that square again is refused, and the advice says so.
+test "the question is the same whichever tool is held, and whatever the advice says" {
+  set_time_limit(120s)
+  (marks, words) = each(
+    ("A1 B2 C3 D4", "You still have 1 pin to mark, and the paint won’t go back on."),
+    ("A1 B2 C3 D4 E5", misfit),
+    ("A9 B9 C9 D9 E9", "Your film is 13.23 too short, and the paint won’t go back on."),
+  )
+  tab = open_game("/?plate=76")
+  press(tab, 0.5, 0.5)
+  mark(tab, named(marks))
+  for tool in ["mark", "fork", "scratch"] {
+    tab.click(css("#tool-{tool}"))
+    expect try_to_wipe(tab) == words
+    tab.click("Cancel")
+  }
+
+  press(tab, 0.5, 0.5)
+  expect text_of(tab, ".coach h2") == "That one’s open already" and try_to_wipe(tab) == words
+  tab.press("escape")
+  expect text_of(tab, "#peepholes-left") == "6" and look_at(tab, 8.7, 8.7) == :paint
+}
+
+// The readout follows a mark that's being dragged, but it's the marks that are down that score.
+test "a mark that's only held over the right point is asked about" {
+  tab = open_game()
+  mark(tab, named("A2 D7 H4"))
+  point(tab, 3.0, 6.0)
+  tab.pointer_down()
+  point(tab, 2.0, 6.0)
+  expect text_of(tab, ".coach h2") == "It all fits"
+  tab.fire_event("Wipe the paint away", "click")
+  expect tab.is_visible(misfit)
+}
+
+// A tab that the browser has frozen doesn't hear what another saves.
+test "marks that another tab has spoiled are asked about, even if this one hasn't heard" {
+  tab = open_game()
+  mark(tab, named("A2 D7 H4"))
+  spoiled = tab.stored(:unsent, "peepholes")
+  drag(tab, (3.0, 6.0), first_pins[2])
+  tab.store(:unsent, "peepholes", spoiled, is_heard: false)
+  expect text_of(tab, ".coach h2") == "It all fits" and try_to_wipe(tab) == misfit
 }

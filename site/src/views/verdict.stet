@@ -1,6 +1,7 @@
 // The button that ends a game, and what's said afterward.
 import icons { Icon }
 import widgets/dialog
+import ../rules/doubt { Doubt, doubt_about }
 import ../rules/game { Outcome }
 import ../rules/grid { names_of }
 import ../state/session
@@ -11,10 +12,8 @@ pub action wipe_if_sure() {
   skip if running
 
   number = session.number
-  missing = session.game.marks_left()
-  if missing > 0 {
-    detail =
-      "You still have {missing.with_noun("pin", "pins")} to mark, and the paint won’t go back on."
+  if doubt_about(session.game) is some(doubt) {
+    detail = "{wording(doubt)}, and the paint won’t go back on."
     if not await dialog.confirm("Wipe the paint already?", detail: detail, accept: "Wipe it") {
       return
     }
@@ -22,6 +21,14 @@ pub action wipe_if_sure() {
 
   // The browser's Back button can change the plate while the question is open.
   if session.number == number { session.wipe() }
+}
+
+fn wording(doubt: Doubt) -> Text {
+  match doubt {
+    :unmarked(pins) => "You still have {pins.with_noun("pin", "pins")} to mark"
+    :misfit => "Your film doesn’t match the peepholes"
+    :wrong_length(by) => "Your film is {by}"
+  }
 }
 
 pub view WipeButton() {

@@ -1,0 +1,28 @@
+import ./grid { Point, all_points, all_squares }
+import ./plates { Plate, deal }
+
+// The order of the marks changes how the film's length is rounded.
+test "on every plate, the right marks aren't doubted, whichever is put down first" {
+  set_time_limit(120s)
+  plate = deal(each(1..=100))
+  pins = plate.layout.pins
+  scratched = Game(Plate { ..plate, peepholes: 64, head_start: none })
+    .after(all_squares().map(square => :scratch(square)))
+  for first in 0..pins.size {
+    marks = pins[first..] + pins[..first]
+    expect doubt_about(scratched.after(marks.map(pin => :mark(pin)))) is none
+  }
+}
+
+test "with every square open, a mark that's anywhere but on its pin is doubted" {
+  set_time_limit(120s)
+  plate = deal(each(1, 26, 60, 77))
+  pins = plate.layout.pins
+  game = Game(Plate { ..plate, peepholes: 64, head_start: none })
+    .after(all_squares().map(square => :scratch(square)))
+    .after(pins[1..].map(pin => :mark(pin)))
+  expect doubt_about(game) == some(:unmarked(1))
+  for point in all_points().filter(point => not pins.has(point)) {
+    expect doubt_about(game.after([:mark(point)])) == some(:misfit)
+  }
+}
