@@ -27,12 +27,16 @@ pub fn doubt_about(game: Game) -> Doubt? {
     }
   }
 
-  if game.marks_left() > 0 { :unmarked(game.marks_left()) } else { none }
+  sketch = sketch_of(game) else return :unmarked(game.marks_left())
+  if not fits_peepholes(sketch, game.sights()) { return :misfit }
+  (sketched, hidden) = (sketch.length(), game.film_length())
+  if is_same_length(sketched, hidden) { none } else { :wrong_length(comparison(sketched, hidden)) }
 }
 
 // If the advice could tell the player that their marks are wrong, they're asked.
 pub proof fn no_warning_is_passed_over(game: Game, tool: Tool, refusal: Refusal?) {
-  claim if advise(game, sketch_of(game), tool, refusal) is :misfit | :wrong_length {
-    doubt_about(game) is not none
+  claim if sketch_of(game) returns sketch
+      and advise(game, sketch, tool, refusal) returns :misfit | :wrong_length {
+    if doubt_about(game) returns doubt { doubt is not none }
   }
 }

@@ -28,6 +28,9 @@ pub live sights = @game.sights()
 pub live rulers = rulers_for(@sights)
 pub live outcome = if wipe.running { none } else { @game.outcome() }
 
+// A move is made on the newest save, which a tab that was frozen may not have heard of.
+pub fn catch_up() { @saved.read_again() }
+
 // Why the last move was refused, if it was.
 pub var refusal: Refusal? = none
 

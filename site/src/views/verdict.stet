@@ -11,6 +11,7 @@ import ./stars { Stars }
 pub action wipe_if_sure() {
   skip if running
 
+  session.catch_up()
   number = session.number
   if doubt_about(session.game) is some(doubt) {
     detail = "{wording(doubt)}, and the paint won’t go back on."

@@ -24,6 +24,7 @@ test "wiping shows the whole film and its pins, and then tells what was missed" 
   tab = open_game()
   mark(tab, [(0.0, 1.0), (7.0, 4.0), (2.0, 6.0)])
   tab.click("Wipe the paint away")
+  tab.click("Wipe it")
   wait(500ms)
   expect look_at(tab, 7.5, 7.5) == :paint and tab.count(css(".verdict")) == 0
   wait(2s)
@@ -56,6 +57,7 @@ test "a mark can't be moved onto a pin while the paint is coming off" {
   tab = open_game()
   mark(tab, [(0.0, 1.0), (7.0, 3.0), (2.0, 7.0)])
   tab.click("Wipe the paint away")
+  tab.click("Wipe it")
   wait(750ms)
   press(tab, 2.0, 7.0)
   press(tab, 2.0, 6.0)
@@ -74,7 +76,9 @@ test "a win offers a harder plate" {
 test "a new result takes the focus, but an old one leaves it where it is" {
   tab = open_game("/?plate=2")
   mark(tab, first_pins)
-  wipe(tab)
+  tab.click("Wipe the paint away")
+  tab.click("Wipe it")
+  wait(2s)
   expect tab.is_focused(css(".verdict"))
   tab.click("Next plate")
   tab.click("Next plate")
