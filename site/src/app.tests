@@ -221,17 +221,6 @@ test "the page fits a phone, a tablet and a laptop, with the tools in view" {
   expect max(plate.y + plate.height, tools.y + tools.height) <= F64(height)
 }
 
-test "on a phone on its side, the whole plate shows with the lengths and the tools" {
-  set_time_limit(120s)
-  (width, height) = each((667, 375), (844, 390))
-  tab = open_game("/?plate=60")
-  tab.resize(width, height)
-  for selector in [".frame", ".readouts", ".toolbox"] {
-    box = tab.bounding_box(css(selector))
-    expect box.y + box.height <= F64(height)
-  }
-}
-
 test "random presses break nothing" {
   set_time_limit(120s)
   tab = open_game()

@@ -1,0 +1,77 @@
+// What shows together on a phone, whichever way up it's held.
+import test_tabs { BrowserTab, css, open_blank_tab, wait }
+import ../player { named, pixels, text_of }
+
+with test_tabs
+
+fn open_on_phone(address: Str, width: Int, height: Int) -> BrowserTab {
+  tab = open_blank_tab()
+  tab.add_touch_screen()
+  tab.set_frame_rate(4)
+  tab.resize(width, height)
+  tab.visit(address)
+  tab
+}
+
+fn tap_marks(tab: BrowserTab, names: Str) {
+  tab.tap(css("#tool-mark"))
+  for (x, y) in named(names) {
+    tab.finger_down(css("canvas"), pixels(tab, x), pixels(tab, y))
+    tab.finger_up()
+  }
+}
+
+fn expect_fit(tab: BrowserTab, width: Int, height: Int) {
+  boxes = tab.bounding_boxes(css("h1, nav button, .frame, .goal, .readouts > div, .toolbox button"))
+  expect boxes.size == 12 and tab.bounding_box(css("canvas")).width >= 280.0
+
+  // The title starts on the screen only if the page hasn't scrolled.
+  for i, box in boxes {
+    expect box.x >= 0.0 and box.x + box.width <= F64(width)
+    expect box.y >= 0.0 and box.y + box.height <= F64(height)
+    expect not boxes[..i].any(other => other.overlaps(box))
+  }
+
+  expect not tab.overflows_horizontally(css("html, .readouts > div, .toolbox button"))
+}
+
+test "on a phone on its side, the plate, the lengths and the tools stay in view as it's marked" {
+  set_time_limit(120s)
+  (width, height) = each((667, 375), (844, 390))
+  tab = open_on_phone("/?plate=60", width, height)
+  expect_fit(tab, width, height)
+  tap_marks(tab, "G9")
+  expect text_of(tab, "#on-plate").ends_with("Marked: G9.")
+  tap_marks(tab, "A1 A9 I1 I9")
+  expect text_of(tab, "#marks-left") == "0"
+  expect_fit(tab, width, height)
+}
+
+// The plate's name and the readout are as long as they get.
+test "every phone fits either way up, and on its side with the browser's bar showing" {
+  set_time_limit(120s)
+  tab = open_on_phone("/?plate=100", 390, 844)
+  tap_marks(tab, "A1 A2 B1 B2 C1")
+  expect text_of(tab, "#comparison") == "11.12 too short"
+  phones = [(360, 640), (375, 667), (414, 736), (360, 780), (390, 844), (412, 915), (448, 998)]
+  for (short, long) in phones {
+    for (width, height) in [(short, long), (long, short), (long, short - 50)] {
+      tab.resize(width, height)
+      expect_fit(tab, width, height)
+    }
+  }
+}
+
+test "on a phone on its side, a scroll reaches the wipe, and a double tap on it isn't a yes" {
+  set_time_limit(120s)
+  (width, height) = each((667, 375), (844, 390), (640, 310), (998, 448))
+  tab = open_on_phone("/?plate=60", width, height)
+  tab.scroll_by(css(".goal"), 0.0, 999.0)
+  wait(1s)
+  button = tab.bounding_box("Wipe the paint away")
+  expect button.y + button.height <= F64(height)
+  tab.tap("Wipe the paint away")
+  wait(1s)
+  yes = tab.bounding_box("Wipe it")
+  expect yes.y + yes.height <= F64(height) and not yes.overlaps(button)
+}
