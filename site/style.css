@@ -53,3 +53,20 @@ aside {
   aside { display: contents; }
   .goal { order: -2; font-size: 1rem; text-align: center; }
 }
+
+/* On a phone on its side, the plate takes the whole height, and all the rest scrolls beside it. */
+@media (max-height: 28rem) and (min-width: 35rem) {
+  :root { --plate-size: min(100dvh - 1rem, 100vw - 20.5rem); }
+
+  .bench {
+    display: grid;
+    grid-template: auto 1fr / var(--plate-size) minmax(0, 1fr);
+    column-gap: 0.5rem;
+    width: min(100% - 1rem, var(--plate-size) + 26rem);
+    padding: 0.5rem 0;
+  }
+
+  main { display: contents; }
+  aside { display: flex; grid-area: 2 / 2; gap: 0.5rem; }
+  .goal { order: -2; font-size: 0.875rem; text-align: center; }
+}

@@ -11,7 +11,7 @@
 h2 { margin: 0 0 0.3rem; font: 500 1.25rem var(--font-heading); }
 p { margin: 0; color: #b9c6d3; font-size: 0.95rem; }
 
-@media (max-width: 48rem) {
+@media (max-width: 48rem), (max-height: 28rem) {
   .coach { min-height: 5.5rem; }
   h2 { margin: 0; font-size: 1.05rem; }
   p { font-size: 0.85rem; }

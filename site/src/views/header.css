@@ -31,7 +31,13 @@ nav {
 
 small { color: var(--muted-foreground); }
 
-@media (max-width: 48rem) {
+@media (max-width: 48rem), (max-height: 28rem) {
   header { grid-template-columns: 100%; gap: 0; height: auto; padding-top: 0.5rem; }
   h1 { font-size: 1.35rem; text-align: center; }
+}
+
+@media (max-height: 28rem) and (min-width: 35rem) {
+  header { grid-area: 1 / 2; padding-top: 0; }
+  nav { gap: 0; }
+  .current { padding-inline: 0; }
 }

@@ -20,6 +20,10 @@ canvas {
 
 .bare { background: #070c1a; cursor: grab; }
 
-@media (max-width: 48rem) {
+@media (max-width: 48rem), (max-height: 28rem) {
   .frame { padding: 4px; border-radius: 15px; }
+}
+
+@media (max-height: 28rem) and (min-width: 35rem) {
+  .frame { position: sticky; top: 0.5rem; grid-area: 1 / 1 / 3; box-shadow: none; }
 }

@@ -27,7 +27,7 @@ dt, dd {
 .figure.soapy { background: var(--sheen) text; color: transparent; }
 .same dd { color: var(--success); }
 
-@media (max-width: 48rem) {
+@media (max-width: 48rem), (max-height: 28rem) {
   .readouts { order: -1; gap: 0.5rem; padding: 0.35rem 0.7rem; }
 
   .readouts > div {

@@ -37,7 +37,7 @@ small { color: var(--muted-foreground); }
 .fork { --tool: #93b1ff; }
 .mark { --tool: #ff8fa3; }
 
-@media (max-width: 48rem) {
+@media (max-width: 48rem), (max-height: 28rem) {
   button {
     grid-template-columns: auto auto;
     place-content: center;
@@ -47,4 +47,8 @@ small { color: var(--muted-foreground); }
   }
 
   button :global(svg) { grid-row: span 2; align-self: center; margin: 0; }
+}
+
+@media (max-height: 28rem) and (min-width: 35rem) {
+  button { font-size: 0.875rem; }
 }

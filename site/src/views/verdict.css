@@ -19,7 +19,7 @@ button { align-items: center; min-height: 2.9rem; border-radius: 14px; font-size
 button:not(.primary) { border: 1px solid var(--hairline); background: var(--panel); }
 button:not(.primary):hover { background: rgb(255 255 255 / 0.08); }
 
-@media (max-width: 48rem) {
+@media (max-width: 48rem), (max-height: 28rem) {
   .verdict { gap: 0.15rem; padding: 0.6rem; --star-size: 1.4rem; }
   .toy { order: 1; }
   h2 { font-size: 1.2rem; }
