@@ -1,6 +1,6 @@
 // One player's try at one plate. The plate is private to this file, so until the paint is wiped, a
-// Game gives only `sights`, `film_length` and the counts. The page could still peek by `after` or
-// by dealing the plate again, and only its tests see that it doesn't.
+// Game gives only `sights`, `film_length` and the counts. The limits in package.stet keep the page
+// from peeking by `after`, or by dealing the plate again.
 import ./brief { keeps_off_pins, touching }
 import ./grid { Point, Square, are_distinct }
 import ./layout { Layout }
@@ -151,6 +151,19 @@ pub fn Game.after(self, moves: [Move]) -> Game fails Refusal {
   }
 
   next
+}
+
+// The game with its marks as these moves would leave them, or none if they'd be refused. It opens
+// no peephole and wipes no paint, so the page may use it for a preview.
+pub fn Game.foresee(self, moves: [Move]) -> Game? {
+  claim (result is none) == not @standing().allows_all(moves, @plate)
+  claim if result is some(game) {
+    game.marks == @standing().after_all(moves).marks
+      and identical(game, Game { ..self, marks: game.marks })
+  }
+
+  next = @after(moves) catch _ { return none }
+  Game { ..self, marks: next.marks }
 }
 
 pub data Outcome { layout: Layout, found: Size, stars: Size }

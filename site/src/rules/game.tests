@@ -48,6 +48,13 @@ test "several moves are made in order, and one that's refused spoils them all" {
   expect game.after([:wipe, :mark(pins[2])]) fails Refusal.wiped
 }
 
+test "a preview moves the marks, but opens no peephole and wipes no paint" {
+  game = tripod_game()
+  foreseen = game.foresee([:scratch(square(2, 1)), :mark(pins[0]), :wipe]) else panic("refused")
+  expect foreseen.marks == [pins[0]] and foreseen.sights() == game.sights()
+  expect foreseen.outcome() is none and game.foresee([:scratch(square(3, 3))]) is none
+}
+
 test "finding every pin earns more stars the fewer peepholes it took" {
   (scratches, stars) = each((0, 3), (1, 3), (2, 2), (3, 1))
   var game = tripod_game()

@@ -2,7 +2,7 @@
 import router
 import storage
 import ../picture/motion { wipe_time }
-import ../rules/game { Move, Refusal }
+import ../rules/game { Move, Outcome, Refusal }
 import ../rules/plates { PlateNumber, deal }
 import ../rules/progress { Progress }
 import ../rules/rulers { rulers_for }
@@ -27,6 +27,11 @@ pub live game = @progress.game(@number, @plate)
 pub live sights = @game.sights()
 pub live rulers = rulers_for(@sights)
 pub live outcome = if wipe.running { none } else { @game.outcome() }
+
+// This is none while that plate has its paint.
+pub fn outcome_of(wanted: PlateNumber) -> Outcome? {
+  @progress.game(wanted, deal(wanted)).outcome()
+}
 
 // A move is made on the newest save, which a tab that was frozen may not have heard of.
 pub fn catch_up() { @saved.read_again() }

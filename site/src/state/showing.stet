@@ -9,8 +9,8 @@ import ./hand
 import ./session
 import ./tug
 
-// The game as the stroke would leave it, unless that would be refused.
-live foreseen: Game? = some(session.game.after(hand.pending)) catch _ { none }
+// The marks as the stroke would leave them, unless it would be refused.
+live foreseen = session.game.foresee(hand.pending)
 
 // Marks follow the pointer while it's down, and so do their film and its length.
 live marked: Game = if hand.is_pressing

@@ -3,7 +3,7 @@ import widgets/dialog
 import widgets/tabs
 import ../rules/game { Outcome }
 import ../rules/layout { Layout }
-import ../rules/plates { Level, PlateNumber, deal, level_of, plate_count, plates_per_level }
+import ../rules/plates { Level, PlateNumber, level_of, plate_count, plates_per_level }
 import ../state/hand
 import ../state/session
 import ./sheet { Sheet }
@@ -76,7 +76,7 @@ view Tile(number: PlateNumber, on.choose) {
     @outcome = none
     if not @is_wiped { return }
     await sleep(20ms * ((number - 1) % plates_per_level))
-    @outcome = session.progress.game(number, deal(number)).outcome()
+    @outcome = session.outcome_of(number)
   }
 
   <button
