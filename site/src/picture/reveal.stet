@@ -1,5 +1,6 @@
 // The plate with its paint gone, and the squeegee that takes it off.
 import browser
+import ../rules/brief { spot }
 import ../rules/film { Film }
 import ../rules/geometry { Segment, Vector }
 import ../rules/grid { Point, margin, plate_width }
@@ -10,6 +11,17 @@ import ./soap { draw_film }
 pub data Bare { film: Film, pins: List<Vector>, found: List<Point> }
 
 pub fn draw_bare(pen: Pen, bare: Bare, marks: [Point], seconds: F64) {
+  // Every mark is drawn, as a ring if it found a pin, and so is every pin.
+  claim every mark in marks {
+    if bare.found.has(mark) {
+      draw_ring(center: spot(mark)) called
+    } else {
+      draw_mark(point: mark) called
+    }
+  }
+
+  claim every pin in bare.pins { draw_pin(at: pin) called }
+
   draw_film(pen, bare.film.walls, bare.film.junctions, seconds)
   for mark in marks {
     if bare.found.has(mark) {

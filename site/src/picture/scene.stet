@@ -71,6 +71,11 @@ fn draw_wiped(pen: Pen, bare: Bare, marks: [Point], motion: Motion, surfaces: Su
 }
 
 fn draw_painted(pen: Pen, scene: Scene, motion: Motion, surfaces: Surfaces) {
+  // Every mark is drawn, and no other. So is every fork.
+  claim every mark in scene.marks { draw_mark(point: mark) called }
+  claim before draw_mark(_, drawn) { scene.marks.has(drawn) }
+  claim every placed in scene.forks { draw_fork(fork: placed) called }
+
   lay(pen, surfaces.paint)
   rulers = scene.rulers.map(ruler => slid_out(ruler, motion.reach(ruler)))
   for ruler in rulers { draw_ruler(pen, ruler) }
