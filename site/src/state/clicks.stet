@@ -1,6 +1,7 @@
 // Spots the second half of a double click or tap. A browser counts a tap's clicks only once the
 // finger is lifted, which is too late for a stroke.
 import browser
+import ../rules/brief { gap }
 import ../rules/geometry { Vector }
 
 const longest_pause_ms = 500.0
@@ -23,7 +24,13 @@ task hear_clicks {
 // The click that this press would double, if there is one.
 pub fn first_half(press: PointerEvent) -> Click? {
   click = try @latest
-  slip = click.pixel.distance_to(Vector { x: press.client_x, y: press.client_y })
-  is_soon = press.time_stamp - click.time_stamp < longest_pause_ms
-  if is_soon and slip < widest_slip_pixels { click } else { none }
+  pixel = Vector { x: press.client_x, y: press.client_y }
+  if click.is_doubled_by(pixel, press.time_stamp) { click } else { none }
+}
+
+fn Click.is_doubled_by(self, pixel: Vector, time_stamp: F64) -> Bool {
+  // It's any press within half a second and 20 pixels, wherever the first was.
+  claim result == (time_stamp - @time_stamp < 500.0 and gap(@pixel, pixel) < 20.0)
+
+  time_stamp - @time_stamp < longest_pause_ms and @pixel.distance_to(pixel) < widest_slip_pixels
 }

@@ -1,6 +1,6 @@
 // What the pointer does on the plate when a press is hasty, or wanders.
 import test_tabs { BrowserTab, css, wait }
-import ../player { drag, first_pins, mark, open_game, pixels, press, text_of }
+import ../player { drag, first_pins, mark, open_game, pixels, point, press, text_of }
 
 with test_tabs
 
@@ -45,6 +45,77 @@ test "a press counts if it comes after a pause, or somewhere else" {
   wait(pause)
   press(tab, x, 1.5)
   expect text_of(tab, "#peepholes-left") == "1"
+}
+
+// `x` and `y` are in pixels.
+fn tap_at(tab: BrowserTab, x: F64, y: F64, by_finger: Bool) {
+  if by_finger {
+    tab.finger_down(css("canvas"), x, y)
+    tab.finger_up()
+  } else {
+    tab.point_at(css("canvas"), x, y)
+    tab.pointer_down()
+    tab.pointer_up()
+  }
+}
+
+// The taps are either side of the line between the squares E2 to F3 and F2 to G3.
+test "a second tap is free for half a second, and no longer" {
+  set_time_limit(120s)
+  (pause, left) = each((450ms, "2"), (495ms, "2"), (505ms, "1"), (550ms, "1"))
+  by_finger = each(true, false)
+  tab = open_game()
+  (x, y) = (pixels(tab, 5.0), pixels(tab, 1.5))
+  tap_at(tab, x - 4.0, y, by_finger)
+  wait(pause)
+  tap_at(tab, x + 4.0, y, by_finger)
+  expect text_of(tab, "#peepholes-left") == left
+}
+
+// The taps are in two of the squares that meet at G7. On the slant, they're 18.4 or 22.6 apart.
+test "a second tap is free within 20 pixels, whichever way it slips, and no farther" {
+  set_time_limit(120s)
+  (across, down, left) = each(
+    (19.0, 0.0, "2"),
+    (-21.0, 0.0, "1"),
+    (0.0, -19.0, "2"),
+    (0.0, 21.0, "1"),
+    (-13.0, 13.0, "2"),
+    (16.0, 16.0, "1"),
+  )
+  tab = open_game()
+  (line_x, line_y) = if across == 0.0 { (6.5, 6.0) } else { (6.0, 6.5) }
+  (x, y) = (pixels(tab, line_x) - across / 2.0, pixels(tab, line_y) - down / 2.0)
+  tap_at(tab, x, y, true)
+  wait(450ms)
+  tap_at(tab, x + across, y + down, true)
+  expect text_of(tab, "#peepholes-left") == left
+}
+
+test "the half second runs from the end of the last press, however long that was held" {
+  tab = open_game()
+  point(tab, 4.95, 1.5)
+  tab.pointer_down()
+  wait(1s)
+  tab.pointer_up()
+  for x in [5.05, 5.1] {
+    wait(450ms)
+    press(tab, x, 1.5)
+  }
+
+  expect text_of(tab, "#peepholes-left") == "2"
+}
+
+test "a slow double click on Cancel costs no peephole either" {
+  (pause, left) = each((495ms, "3"), (505ms, "2"))
+  tab = open_game()
+  tab.click("Wipe the paint away")
+  (cancel, canvas) = (tab.bounding_box("Cancel"), tab.bounding_box(css("canvas")))
+  tab.click("Cancel")
+  wait(pause)
+  (x, y) = (cancel.x + cancel.width / 2.0, cancel.y + cancel.height / 2.0)
+  tap_at(tab, x - canvas.x, y - canvas.y, false)
+  expect text_of(tab, "#peepholes-left") == left
 }
 
 test "a press that lands beside a ring, and slides onto it, marks it" {
