@@ -108,3 +108,12 @@ test "marks that another tab has spoiled are asked about, even if this one hasn'
   tab.store(:unsent, "peepholes", spoiled, is_heard: false)
   expect text_of(tab, ".coach h2") == "It all fits" and try_to_wipe(tab) == misfit
 }
+
+test "marks that couldn't be saved still count, when the save is read again for the wipe" {
+  was_saving = each(false, true)
+  tab = open_game()
+  if was_saving { press(tab, 5.5, 5.5) }
+  tab.set_storage_full(true)
+  mark(tab, first_pins)
+  expect try_to_wipe(tab) is none and stars(tab) == "3 of 3 stars"
+}
