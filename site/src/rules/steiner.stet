@@ -65,13 +65,16 @@ fn branches(pins: [Vector]) -> List<Frozen<Branch>> {
     rights = branches(right_pins)
     for left in branches(left_pins) {
       for right in rights {
-        tip = left.aim() + (right.aim() - left.aim()).turned_60(:clockwise)
-        found.push(Frozen.of(Branch.fork(tip, left, right)))
+        found.push(Frozen.of(Branch.fork(tip_over(left.aim(), right.aim()), left, right)))
       }
     }
   }
 
   found
+}
+
+pub fn tip_over(left: Vector, right: Vector) -> Vector {
+  left + (right - left).turned_60(:clockwise)
 }
 
 // Every way to deal the pins into two piles.
@@ -101,7 +104,7 @@ fn unfold(branch: Branch, from: Vector, edit film: Film) -> Bool {
 
 // The junction is where the line from the tip to `from` leaves the circle round the triangle. That
 // has to be on the arc between `left` and `right`, and short of `from`.
-fn junction_between(from: Vector, tip: Vector, left: Vector, right: Vector) -> Vector? {
+pub fn junction_between(from: Vector, tip: Vector, left: Vector, right: Vector) -> Vector? {
   heading = tip.direction_to(from)
   center = (tip + left + right) / 3.0
   chord = 2.0 * (center - tip).dot(heading)
