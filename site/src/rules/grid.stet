@@ -32,6 +32,9 @@ pub fn edge_labels() -> List<(Text, Vector)> {
   labels
 }
 
+// The points in the alphabetical order of their names.
+pub fn in_order(points: [Point]) -> List<Point> { points.sorted_by(point => (point.x, point.y)) }
+
 // A list for a sentence, such as "A2, C7 and H4".
 pub fn names_of(points: [Point]) -> Text {
   names = points.map(point => point.name()).sorted()
