@@ -33,7 +33,8 @@ pub fn Layout.of(pins: [Point]) -> Layout fails Rejection {
   Layout { pins, film }
 }
 
-fn clear_winner(films: [Film]) -> Film? {
+// The shortest of the films, or none if it's nearly tied.
+pub fn clear_winner(films: [Film]) -> Film? {
   claim if result is some(film) { is_clear_winner(film, films) }
 
   lengths = films.map(film => film.length())

@@ -20,7 +20,9 @@ pub fn fits_peepholes(sketch: Film, sights: [Sight]) -> Bool {
 }
 
 // Lengths are shown in hundredths of a step, and compared as they're shown.
-fn hundredths(length: F64) -> Int { (length * 100.0).round().to_int() else panic("not a length") }
+pub fn hundredths(length: F64) -> Int {
+  (length * 100.0).round().to_int() else panic("not a length")
+}
 
 fn decimal(count: Int) -> Text { "{count / 100}.{(count % 100).zero_pad(2)}" }
 
