@@ -10,6 +10,12 @@ pub fn sketch_of(game: Game) -> Film? {
   if game.marks_left() == 0 { shortest_film(places(game.marks)) } else { none }
 }
 
+// Whether every pin has a mark, and their film agrees with the peepholes and the length.
+pub fn marks_fit(game: Game) -> Bool {
+  sketch = sketch_of(game) else return false
+  fits_peepholes(sketch, game.sights()) and is_same_length(sketch.length(), game.film_length())
+}
+
 // Whether the sketch would look just like the hidden film, through every peephole.
 pub fn fits_peepholes(sketch: Film, sights: [Sight]) -> Bool {
   sights.all(sight => {
