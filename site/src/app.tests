@@ -4,6 +4,7 @@ import math { tau }
 import test_tabs { css, wait }
 import ./player {
   color, drag, first_pins, look_at, mark, open_game, pixels, point, press, shows_near, text_of,
+  wait_for_check,
 }
 
 with test_tabs
@@ -200,6 +201,7 @@ test "doing as the advice says wins the first plate, and a slip is explained" {
   press(tab, 2.5, 3.5)
   expect text_of(tab, ".coach h2") == "A junction"
   for (x, y) in first_pins { press(tab, x, y) }
+  wait_for_check()
   expect text_of(tab, ".coach h2") == "It all fits"
   expect text_of(tab, ".primary") == "Wipe the paint away" and tab.count(css(".same")) == 1
   mark(tab, [(5.0, 5.0)])

@@ -40,6 +40,15 @@ pub fn mark(tab: BrowserTab, points: [(F64, F64)]) {
   for (x, y) in points { press(tab, x, y) }
 }
 
+// Squares go by their top left points.
+pub fn scratch(tab: BrowserTab, squares: Str) {
+  tab.click(css("#tool-scratch"))
+  for (x, y) in named(squares) { press(tab, x + 0.5, y + 0.5) }
+}
+
+// In a test, a worker's job takes 10 milliseconds, however long it is.
+pub fn wait_for_check() { wait(20ms) }
+
 pub fn text_of(tab: BrowserTab, selector: Str) -> Text { tab.texts(css(selector)).join("|") }
 
 pub fn color(tab: BrowserTab, x: F64, y: F64) -> TestColor {

@@ -1,11 +1,12 @@
 // The line of advice beside the plate. It goes by what the player can see, and knows nothing more.
 import ./film { Film }
 import ./game { Game, Refusal }
+import ./others { Others }
 import ./rulers { Ruler, rulers_for }
 import ./sketch { fits_peepholes, is_same_length }
 import ./tools { Tool }
 
-pub table Advice  | headline: Str                | detail: Str {
+pub table Advice  | opening: Str                 | detail: Str {
   open_one        | "Start in the dark"          | "Scratch a peephole in any square. The film is likeliest to cross the middle."
   follow_wall     | "Follow the wall"            | "A wall runs straight until it meets a pin or a junction. Press a square along the ruler to scratch a peephole there."
   found_nothing   | "Nothing there"              | "That tells you something too: any wall that was heading this way has stopped short."
@@ -17,14 +18,31 @@ pub table Advice  | headline: Str                | detail: Str {
   place_marks     | "Mark the pins"              | "A pin’s ruler goes right through it, so ringed points are the best bets. Press a mark to lift it, or drag it."
   misfit          | "Something’s off"            | "The dashed film is what your marks would hold, and it doesn’t match the peepholes. Try dragging a mark."
   wrong_length    | "Wrong length"               | "Your film matches every peephole, but the two lengths differ. Try dragging a mark."
-  all_agrees      | "It all fits"                | "Your film has the right length, and matches every peephole. Wipe the paint away."
+  checking        | "Checking for other answers" | "Your film has the right length, and matches every peephole. You can play on meanwhile."
+  all_agrees      | "It all fits"                | "Your film has the right length, and matches every peephole. Nothing else does, so wipe the paint away."
+  scratch_more    | "It fits, but so"            | "Other pins would look just the same so far. Scratch another peephole to tell them apart."
+  must_guess      | "It fits, but so"            | "Other pins would look just the same. There’s no peephole left, so you’ll have to guess."
   already_open    | "That one’s open already"    | "It cost you nothing. Choose another square."
   none_to_scratch | "No peepholes left"          | "Choose Mark to put down your marks, or Fork to try a junction."
   already_marked  | "That point has a mark"      | "No two pins stand on the same point."
   none_to_mark    | "No marks left"              | "There’s one for each pin. Drag a mark to move it, or press it to lift it."
 }
 
-pub fn advise(game: Game, sketch: Film?, tool: Tool, refusal: Refusal?) -> Advice {
+pub fn Advice.headline(self, others: Others) -> Text {
+  if self is not (:scratch_more | :must_guess) { return @opening }
+  match others {
+    :few([_]) => "{@opening} does 1 other"
+    :few(look_alikes) => "{@opening} do {look_alikes.size} others"
+    else => "{@opening} do many others"
+  }
+}
+
+pub fn advise(game: Game, sketch: Film?, others: Others, tool: Tool, refusal: Refusal?) -> Advice {
+  claim if result == :all_agrees { others is :alone }
+  claim if result is :scratch_more | :must_guess {
+    others is :few(_) | :many and (result == :must_guess) == (game.peepholes_left() == 0)
+  }
+
   match refusal {
     some(:already_open) => return :already_open
     some(:no_peepholes_left) => return :none_to_scratch
@@ -37,13 +55,18 @@ pub fn advise(game: Game, sketch: Film?, tool: Tool, refusal: Refusal?) -> Advic
     return if rulers_for(game.sights()).is_empty() { :no_ruler } else { :slide_fork }
   }
 
-  if sketch is some(film) { return about_sketch(game, film) }
+  if sketch is some(film) { return about_sketch(game, film, others) }
   if tool == :mark { :place_marks } else { about_peepholes(game) }
 }
 
-fn about_sketch(game: Game, sketch: Film) -> Advice {
+fn about_sketch(game: Game, sketch: Film, others: Others) -> Advice {
   if not fits_peepholes(sketch, game.sights()) { return :misfit }
-  if is_same_length(sketch.length(), game.film_length()) { :all_agrees } else { :wrong_length }
+  if not is_same_length(sketch.length(), game.film_length()) { return :wrong_length }
+  match others {
+    :unknown => :checking
+    :alone => :all_agrees
+    :few(_) | :many => if game.peepholes_left() > 0 { :scratch_more } else { :must_guess }
+  }
 }
 
 fn about_peepholes(game: Game) -> Advice {

@@ -7,7 +7,7 @@ fn advice_after(scratches: [(Gap, Gap)], marks: [(Line, Line)] = []) -> Advice {
   var game = Game(deal(1))
   for (x, y) in scratches { game.play(:scratch(Square { x, y })) }
   for (x, y) in marks { game.play(:mark(Point { x, y })) }
-  advise(game, sketch_of(game), :scratch, none)
+  advise(game, sketch_of(game), :unknown, :scratch, none)
 }
 
 test "the advice follows the latest peephole" {
@@ -20,8 +20,8 @@ test "the advice follows the latest peephole" {
 }
 
 test "a plate with no head start has nothing to follow" {
-  expect advise(Game(deal(76)), none, :scratch, none) == :open_one
-  expect advise(Game(deal(76)), none, :fork, none) == :no_ruler
+  expect advise(Game(deal(76)), none, :unknown, :scratch, none) == :open_one
+  expect advise(Game(deal(76)), none, :unknown, :fork, none) == :no_ruler
 }
 
 test "a copy of the pins that's been shifted has the right length, but doesn't fit" {
@@ -32,11 +32,11 @@ test "a film that fits the peepholes may still have the wrong length" {
   var game = Game(deal(76))
   for x in 0..5 { game.play(:mark(Point { x, y: 0 })) }
   game.play(:scratch(Square { x: 0, y: 7 }))
-  expect advise(game, sketch_of(game), :mark, none) == :wrong_length
+  expect advise(game, sketch_of(game), :alone, :mark, none) == :wrong_length
 
   // A wall of the sketch that would show in an empty peephole is a misfit too.
   game.play(:scratch(Square { x: 1, y: 0 }))
-  expect advise(game, sketch_of(game), :mark, none) == :misfit
+  expect advise(game, sketch_of(game), :alone, :mark, none) == :misfit
 }
 
 test "on every plate, the right marks in any order agree with every possible peephole" {
@@ -44,5 +44,5 @@ test "on every plate, the right marks in any order agree with every possible pee
   var game = Game(Plate { ..plate, peepholes: 64, head_start: none })
   for square in all_squares() { game.play(:scratch(square)) }
   for pin in plate.layout.pins.reversed() { game.play(:mark(pin)) }
-  expect advise(game, sketch_of(game), :mark, none) == :all_agrees
+  expect advise(game, sketch_of(game), :alone, :mark, none) == :all_agrees
 }

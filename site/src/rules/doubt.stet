@@ -2,6 +2,7 @@
 import ./coach { advise }
 import ./game { Game, Refusal }
 import ./grid { places }
+import ./others { Others }
 import ./sketch { comparison, fits_peepholes, is_same_length, sketch_of }
 import ./steiner { shortest_film }
 import ./tools { Tool }
@@ -34,9 +35,9 @@ pub fn doubt_about(game: Game) -> Doubt? {
 }
 
 // If the advice could tell the player that their marks are wrong, they're asked.
-pub proof fn no_warning_is_passed_over(game: Game, tool: Tool, refusal: Refusal?) {
+pub proof fn no_warning_is_passed_over(game: Game, others: Others, tool: Tool, refusal: Refusal?) {
   claim if sketch_of(game) returns sketch
-      and advise(game, sketch, tool, refusal) returns :misfit | :wrong_length {
+      and advise(game, sketch, others, tool, refusal) returns :misfit | :wrong_length {
     if doubt_about(game) returns doubt { doubt is not none }
   }
 }

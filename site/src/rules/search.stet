@@ -12,7 +12,7 @@ import ./steiner { all_films }
 const enough = 11
 
 // Every answer, or else enough of them. Each has its points in alphabetical order.
-export fn find_answers(evidence: Evidence) -> List<List<Point>> {
+pub fn find_answers(evidence: Evidence) -> List<List<Point>> {
   claim are_distinct(result) and every points in result { evidence.admits(points) }
 
   var found = List<List<Point>>()

@@ -13,7 +13,7 @@ import ./tug
 live foreseen = session.game.foresee(hand.pending)
 
 // Marks follow the pointer while it's down, and so do their film and its length.
-live marked: Game = if hand.is_pressing
+pub live marked: Game = if hand.is_pressing
     and @foreseen is some(game)
     and hand.pending is [.., :mark(_)] {
   game

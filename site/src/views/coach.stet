@@ -1,14 +1,17 @@
 // The advice for the player's next step.
 import ../rules/coach { advise }
+import ../rules/others { others_of }
+import ../state/check
 import ../state/hand
 import ../state/session
 import ../state/showing
 
 pub view Coach() {
-  live advice = advise(session.game, showing.sketch, hand.tool, session.refusal)
+  live others = others_of(showing.marked, check.answers)
+  live advice = advise(session.game, showing.sketch, @others, hand.tool, session.refusal)
 
   <div class="coach" class.refused={session.refusal is not none} role="status">
-    <h2>{@advice.headline}</h2>
+    <h2>{@advice.headline(@others)}</h2>
     <p>{@advice.detail}</p>
   </div>
 }

@@ -1,6 +1,8 @@
 // Whether the page asks before it wipes, and in what words.
 import test_tabs { BrowserTab, css, wait }
-import ../player { drag, first_pins, look_at, mark, named, open_game, point, press, stars, text_of }
+import ../player {
+  drag, first_pins, look_at, mark, named, open_game, point, press, stars, text_of, wait_for_check,
+}
 
 with test_tabs
 
@@ -94,6 +96,7 @@ test "a mark that's only held over the right point is asked about" {
   point(tab, 3.0, 6.0)
   tab.pointer_down()
   point(tab, 2.0, 6.0)
+  wait_for_check()
   expect text_of(tab, ".coach h2") == "It all fits"
   tab.fire_event("Wipe the paint away", "click")
   expect tab.is_visible(misfit)
@@ -105,6 +108,7 @@ test "marks that another tab has spoiled are asked about, even if this one hasn'
   mark(tab, named("A2 D7 H4"))
   spoiled = tab.stored(:unsent, "peepholes")
   drag(tab, (3.0, 6.0), first_pins[2])
+  wait_for_check()
   tab.store(:unsent, "peepholes", spoiled, is_heard: false)
   expect text_of(tab, ".coach h2") == "It all fits" and try_to_wipe(tab) == misfit
 }
