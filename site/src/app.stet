@@ -17,7 +17,7 @@ import ./views/verdict { Verdict, WipeButton }
 claim never uses Storage.set except [session.play, session.repaint_all]
 claim before session.repaint_all() { dialog.confirm returned true }
 
-// The paint comes off only if the player has said yes, or nothing shows their marks to be wrong.
+// The paint comes off only if the player has said yes, or their marks are the only answer.
 claim before session.play(moves) {
   not moves.has(:wipe) or dialog.confirm returned true or doubt_about returned none
 }

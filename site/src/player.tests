@@ -76,6 +76,7 @@ pub fn shows_near(tab: BrowserTab, x: F64, y: F64, wanted: Look) -> Bool {
 pub const first_pins = [(0.0, 1.0), (7.0, 3.0), (2.0, 6.0)]
 
 pub fn wipe(tab: BrowserTab) {
+  wait_for_check()
   tab.click("Wipe the paint away")
   wait(2s)
 }

@@ -1,6 +1,6 @@
 // A painted plate shows nothing of its pins, beyond its peepholes, its length and its counts.
 import test_tabs { BrowserTab, TestColor, css, wait }
-import ./player { mark, named, open_game, pixels, point, press, text_of }
+import ./player { mark, named, open_game, pixels, point, press, text_of, wait_for_check }
 import ./rules/plates { deal }
 
 with test_tabs
@@ -111,7 +111,10 @@ test "two plates with the same evidence answer the keyboard alike" {
 // The marks are right for one plate and wrong for the other, or are one pin short of that.
 test "two plates with the same evidence take the same marks alike, and ask alike about wiping" {
   set_time_limit(120s)
-  (marks, is_asked) = each((twin_pins[0], false), ("A8 B3 D7 F2 H7", true))
+  (marks, reason) = each(
+    (twin_pins[0], "Your marks aren’t the only ones that fit"),
+    ("A8 B3 D7 F2 H7", "Your film is"),
+  )
   tabs = open_twins()
   for tab in tabs { press(tab, 7.5, 7.5) }
   for place in named(marks) {
@@ -122,8 +125,24 @@ test "two plates with the same evidence take the same marks alike, and ask alike
   expect_alike(tabs, named(twin_pins.join(" ")))
   for tab in tabs {
     tab.click("Wipe the paint away")
-    expect tab.is_visible("Wipe the paint already?") == is_asked
+    expect text_of(tab, "dialog p").starts_with(reason)
   }
 
-  if is_asked { expect_alike(tabs, []) }
+  expect_alike(tabs, [])
+}
+
+test "with nothing scratched, the pins of one twin have many look-alikes on both" {
+  set_time_limit(120s)
+  tab = open_game("/?plate={each(92, 94)}")
+  mark(tab, named(twin_pins[0]))
+  expect text_of(tab, ".coach h2") == "Checking for other answers"
+  tab.click("Wipe the paint away")
+  expect tab.is_visible(
+    "The check for other answers hasn’t finished, and the paint won’t go back on."
+  )
+  tab.click("Cancel")
+  wait_for_check()
+  expect text_of(tab, ".coach h2") == "It fits, but so do many others"
+  tab.click("Wipe the paint away")
+  expect tab.is_visible("Your marks aren’t the only ones that fit, and the paint won’t go back on.")
 }

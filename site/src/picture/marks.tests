@@ -73,7 +73,7 @@ test "after the wipe, five wrong marks still show, and five right ones each get 
   tab = open_game("/?plate=60")
   mark(tab, marks)
   tab.click("Wipe the paint away")
-  if not is_right { tab.click("Wipe it") }
+  tab.click("Wipe it")
   wait(2s)
   expect drawn_marks(tab, all_points()) == if is_right { "" } else { "A1, A9, E4, I1 and I9" }
   for (x, y) in named("B3 B8 F2 G9 I6") {

@@ -2,42 +2,57 @@
 import ./coach { advise }
 import ./game { Game, Refusal }
 import ./grid { places }
-import ./others { Others }
+import ./others { Answers, others_of }
 import ./sketch { comparison, fits_peepholes, is_same_length, sketch_of }
 import ./steiner { shortest_film }
 import ./tools { Tool }
 
-// What the player can see to be wrong with their marks. `by` is in the readout's words.
-pub type Doubt = unmarked(pins: Size) | misfit | wrong_length(by: Text)
+// Why the player can't be sure of their marks. `by` is in the readout's words.
+pub type Doubt = unmarked(pins: Size) | misfit | wrong_length(by: Text) | not_alone | unchecked
 
-pub fn doubt_about(game: Game) -> Doubt? {
+pub fn doubt_about(game: Game, answers: Answers?) -> Doubt? {
   spec missing = game.pin_count() - game.marks.size
   spec film = shortest_film(places(game.marks))
   spec fits = fits_peepholes(film, game.sights())
+  spec agrees = missing == 0 and fits and is_same_length(film.length(), game.film_length())
+  spec others = others_of(game, answers)
 
-  claim (result is none)
-    == (missing == 0 and fits and is_same_length(film.length(), game.film_length()))
+  claim (result is none) == (agrees and others is :alone)
 
-  // It's the first of the three that applies.
+  // It's the first of the five that applies.
   claim if result is some(doubt) {
     match doubt {
       :unmarked(pins) => pins == missing and missing > 0
       :misfit => missing == 0 and not fits
       :wrong_length(by) =>
         missing == 0 and fits and by == comparison(film.length(), game.film_length())
+      :not_alone => agrees and others is :few(_) | :many
+      :unchecked => agrees and others is :unknown
     }
   }
 
   sketch = sketch_of(game) else return :unmarked(game.marks_left())
   if not fits_peepholes(sketch, game.sights()) { return :misfit }
   (sketched, hidden) = (sketch.length(), game.film_length())
-  if is_same_length(sketched, hidden) { none } else { :wrong_length(comparison(sketched, hidden)) }
+  if not is_same_length(sketched, hidden) { return :wrong_length(comparison(sketched, hidden)) }
+  match others_of(game, answers) {
+    :alone => none
+    :few(_) | :many => :not_alone
+    :unknown => :unchecked
+  }
 }
 
-// If the advice could tell the player that their marks are wrong, they're asked.
-pub proof fn no_warning_is_passed_over(game: Game, others: Others, tool: Tool, refusal: Refusal?) {
+// If the advice could tell the player that their marks are wrong, or may be, they're asked.
+pub proof fn no_warning_is_passed_over(
+  game: Game,
+  answers: Answers?,
+  tool: Tool,
+  refusal: Refusal?,
+) {
   claim if sketch_of(game) returns sketch
-      and advise(game, sketch, others, tool, refusal) returns :misfit | :wrong_length {
-    if doubt_about(game) returns doubt { doubt is not none }
+      and others_of(game, answers) returns others
+      and advise(game, sketch, others, tool, refusal) returns :misfit | :wrong_length | :checking
+        | :scratch_more | :must_guess {
+    if doubt_about(game, answers) returns doubt { doubt is not none }
   }
 }

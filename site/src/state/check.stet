@@ -10,8 +10,11 @@ data Finished { plate: Int, answers: Answers }
 var latest: Finished? = none
 
 // These may be from before the last peephole, which `others_of` sees for itself.
-pub live answers: Answers? =
-  if @latest is some(it) and it.plate == session.number { it.answers } else { none }
+pub live answers: Answers? = if @latest is some(it) and it.plate == session.number {
+  it.answers
+} else {
+  none
+}
 
 live shown_evidence = evidence_of(session.game)
 

@@ -1,5 +1,7 @@
 import test_tabs { css, open_blank_tab, wait }
-import ../player { first_pins, look_at, mark, open_game, point, press, stars, text_of, wipe }
+import ../player {
+  first_pins, look_at, mark, open_game, point, press, stars, text_of, wait_for_check, wipe,
+}
 
 with test_tabs
 
@@ -40,6 +42,8 @@ test "a link opens its plate, which can be won" {
   mark(tab, [(6.0, 1.0), (1.0, 3.0), (3.0, 8.0), (8.0, 7.0)])
   expect text_of(tab, "#comparison") == "Same length"
   wipe(tab)
+  tab.click("Wipe it")
+  wait(2s)
   expect text_of(tab, "#pins") == "The pins are at B4, D9, G2 and I8."
 }
 
@@ -68,6 +72,7 @@ test "a stroke that's under way in one tab can't change a plate that another has
   set_time_limit(120s)
   (first, second) = (open_game(), open_game())
   mark(first, first_pins)
+  wait_for_check()
   point(second, 5.5, 5.5)
   second.pointer_down()
   first.click("Wipe the paint away")

@@ -1,5 +1,7 @@
 import test_tabs { BrowserTab, css, wait }
-import ../player { color, first_pins, look_at, mark, open_game, point, stars, text_of, wipe }
+import ../player {
+  color, first_pins, look_at, mark, open_game, point, stars, text_of, wait_for_check, wipe,
+}
 
 with test_tabs
 
@@ -115,6 +117,7 @@ test "with reduced motion, the paint goes at once and the colors keep still" {
   tab = open_game()
   tab.set_reduced_motion(true)
   mark(tab, first_pins)
+  wait_for_check()
   tab.click("Wipe the paint away")
   wait(300ms)
   expect look_at(tab, 8.7, 8.7) == :glass

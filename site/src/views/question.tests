@@ -1,15 +1,19 @@
 // Whether the page asks before it wipes, and in what words.
 import test_tabs { BrowserTab, css, wait }
 import ../player {
-  drag, first_pins, look_at, mark, named, open_game, point, press, stars, text_of, wait_for_check,
+  drag, first_pins, look_at, mark, named, open_game, point, press, scratch, stars, text_of,
+  wait_for_check,
 }
 
 with test_tabs
 
 const misfit = "Your film doesn’t match the peepholes, and the paint won’t go back on."
+const not_alone = "Your marks aren’t the only ones that fit, and the paint won’t go back on."
+const unchecked = "The check for other answers hasn’t finished, and the paint won’t go back on."
 
 // Presses the button, and gives what's said under the question, or none if it isn't asked.
 fn try_to_wipe(tab: BrowserTab) -> Text? {
+  wait_for_check()
   tab.click("Wipe the paint away")
   wait(2s)
   if tab.is_visible("Wipe the paint already?") { text_of(tab, "dialog p") } else { none }
@@ -34,7 +38,7 @@ test "marks that don't match a peephole are asked about, and Cancel changes noth
 test "the right length isn't enough, even while the advice is about forks" {
   tab = open_game()
   mark(tab, named("B2 D7 I4"))
-  expect text_of(tab, "#comparison") == "Same length"
+  expect text_of(tab, "#comparison") == "Same length" and tab.count(css(".primary")) == 0
   tab.click(css("#tool-fork"))
   expect try_to_wipe(tab) == misfit
   tab.click("Wipe it")
@@ -54,7 +58,7 @@ test "a film of the wrong length is asked about, with the readout's figure" {
 }
 
 // The pin is at E8.
-test "wrong marks that fit all the evidence aren't asked about, any more than the right ones" {
+test "marks that have a look-alike are asked about, whether they're right or wrong" {
   set_time_limit(120s)
   (last, result) = each(("G8", "You found 4 of 5 pins"), ("E8", "You found every pin"))
   tab = open_game("/?plate=77")
@@ -62,7 +66,35 @@ test "wrong marks that fit all the evidence aren't asked about, any more than th
   press(tab, 1.5, 2.5)
   mark(tab, named("A5 B1 F7 G3 {last}"))
   expect text_of(tab, "#hidden-length, #sketch-length, #peepholes-left") == "13.91|13.91|5"
-  expect try_to_wipe(tab) is none and text_of(tab, ".verdict h2") == result
+  wait_for_check()
+  expect text_of(tab, ".coach h2") == "It fits, but so do 2 others"
+  expect tab.count(css(".primary")) == 0 and try_to_wipe(tab) == not_alone
+  tab.click("Wipe it")
+  wait(2s)
+  expect text_of(tab, ".verdict h2") == result
+}
+
+test "a wipe is asked about until the check is over, and only then is its button highlighted" {
+  tab = open_game()
+  mark(tab, first_pins)
+  expect tab.count(css(".primary")) == 0
+  tab.click("Wipe the paint away")
+  expect text_of(tab, "dialog p") == unchecked
+  tab.click("Cancel")
+  wait_for_check()
+  expect text_of(tab, ".primary") == "Wipe the paint away"
+  expect try_to_wipe(tab) is none and stars(tab) == "3 of 3 stars"
+}
+
+// With square A3 open, the pins are the only answer. Another tab then repaints and marks again.
+test "a check of other peepholes doesn't let a wipe through, even if this tab hasn't heard" {
+  tab = open_game("/?plate=31")
+  mark(tab, named("A3 A7 G2 G7"))
+  unscratched = tab.stored(:unsent, "peepholes")
+  scratch(tab, "A3")
+  wait_for_check()
+  tab.store(:unsent, "peepholes", unscratched, is_heard: false)
+  expect text_of(tab, ".coach h2") == "It all fits" and try_to_wipe(tab) == unchecked
 }
 
 // Plate 76's film is 17.23 long, and the peephole in its top left square shows nothing. A press on
@@ -97,7 +129,7 @@ test "a mark that's only held over the right point is asked about" {
   tab.pointer_down()
   point(tab, 2.0, 6.0)
   wait_for_check()
-  expect text_of(tab, ".coach h2") == "It all fits"
+  expect text_of(tab, ".coach h2") == "It all fits" and tab.count(css(".primary")) == 0
   tab.fire_event("Wipe the paint away", "click")
   expect tab.is_visible(misfit)
 }

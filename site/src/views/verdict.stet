@@ -4,8 +4,8 @@ import widgets/dialog
 import ../rules/doubt { Doubt, doubt_about }
 import ../rules/game { Outcome }
 import ../rules/grid { names_of }
+import ../state/check
 import ../state/session
-import ../state/showing
 import ./stars { Stars }
 
 pub action wipe_if_sure() {
@@ -13,7 +13,7 @@ pub action wipe_if_sure() {
 
   session.catch_up()
   number = session.number
-  if doubt_about(session.game) is some(doubt) {
+  if doubt_about(session.game, check.answers) is some(doubt) {
     detail = "{wording(doubt)}, and the paint won’t go back on."
     if not await dialog.confirm("Wipe the paint already?", detail: detail, accept: "Wipe it") {
       return
@@ -29,11 +29,15 @@ fn wording(doubt: Doubt) -> Text {
     :unmarked(pins) => "You still have {pins.with_noun("pin", "pins")} to mark"
     :misfit => "Your film doesn’t match the peepholes"
     :wrong_length(by) => "Your film is {by}"
+    :not_alone => "Your marks aren’t the only ones that fit"
+    :unchecked => "The check for other answers hasn’t finished"
   }
 }
 
 pub view WipeButton() {
-  <button class.primary={showing.is_length_right} on.click={wipe_if_sure()}>
+  live is_sure = doubt_about(session.game, check.answers) is none
+
+  <button class.primary={@is_sure} on.click={wipe_if_sure()}>
     <Icon name={icons.brush_cleaning}/>"Wipe the paint away"
   </button>
 }
