@@ -8,6 +8,7 @@ import ./views/coach { Coach }
 import ./views/header { Header }
 import ./views/help { Help }
 import ./views/keys { Shortcut, commands }
+import ./views/look_alikes { LookAlikes }
 import ./views/plate { Plate }
 import ./views/readouts { Readouts }
 import ./views/toolbox { Toolbox }
@@ -56,6 +57,7 @@ view Page() {
           <Toolbox/>
           <Coach/>
           <WipeButton/>
+          <LookAlikes/>
         }
       </aside>
     </main>

@@ -5,12 +5,14 @@ import ../rules/forks { Fork }
 import ../rules/game { Move }
 import ../rules/geometry { Vector }
 import ../rules/grid { Point }
+import ../rules/look_alike { LookAlike }
 import ../rules/peephole { Sight }
 import ../rules/rulers { Ruler }
 import ./guides { draw_fork, draw_rings, draw_ruler, ruler_ink, slid_out }
 import ./holes { Hole, draw_holes }
 import ./marks { draw_cursor, draw_mark, draw_preview, draw_sketch }
 import ./motion { Motion }
+import ./overlay { draw_look_alike }
 import ./pen { Pen, fit_to_plate }
 import ./reveal { Bare, blade_at, clip_behind, draw_bare, draw_squeegee }
 import ./surfaces { Surfaces, lay }
@@ -24,6 +26,7 @@ pub data Scene {
   ghost_fork: Fork?,
   marks: List<Point>,
   sketch: Film?,
+  look_alike: LookAlike?,
   preview: Move?,
   cursor: Vector?,
   bare: Bare?,
@@ -84,6 +87,7 @@ fn draw_painted(pen: Pen, scene: Scene, motion: Motion, surfaces: Surfaces) {
   for fork in scene.forks { draw_fork(pen, fork, 1.0) }
   if scene.ghost_fork is some(fork) { draw_fork(pen, fork, 0.45) }
   draw_rings(pen, rulers.map(ruler => ruler.span), ruler_ink)
+  if scene.look_alike is some(other) { draw_look_alike(pen, other) }
   if scene.sketch is some(film) { draw_sketch(pen, film) }
   for point in scene.marks { draw_mark(pen, point) }
   if scene.preview is some(move) { draw_preview(pen, move) }

@@ -1,6 +1,6 @@
 // The keyboard's stand-in for the pointer, and the words that tell a screen reader what's there.
 import ./geometry { Vector }
-import ./grid { Point, Square, names_of, nearest_point, square_under, squares_across }
+import ./grid { Point, Square, listed, names_of, nearest_point, square_under, squares_across }
 import ./peephole { Finding, Sight }
 import ./tools { Tool }
 
@@ -48,4 +48,9 @@ pub fn describe_plate(sights: [Sight], ringed: [Point], marks: [Point]) -> Text 
   if not ringed.is_empty() { sentences.push("Ringed: {names_of(ringed)}.") }
   if not marks.is_empty() { sentences.push("Marked: {names_of(marks)}.") }
   sentences.join(" ")
+}
+
+pub fn describe_telling(squares: [Square]) -> Text {
+  if squares.is_empty() { return "No peephole would tell the two films apart." }
+  "Outlined squares, where the two films differ: {listed(squares.map(square_name))}."
 }

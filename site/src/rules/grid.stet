@@ -36,8 +36,10 @@ pub fn edge_labels() -> List<(Text, Vector)> {
 pub fn in_order(points: [Point]) -> List<Point> { points.sorted_by(point => (point.x, point.y)) }
 
 // A list for a sentence, such as "A2, C7 and H4".
-pub fn names_of(points: [Point]) -> Text {
-  names = points.map(point => point.name()).sorted()
+pub fn names_of(points: [Point]) -> Text { listed(points.map(point => point.name())) }
+
+pub fn listed(unsorted: [Text]) -> Text {
+  names = unsorted.sorted()
   if names.size < 2 { return names.join("") }
   "{names[..names.size - 1].join(", ")} and {names[names.size - 1]}"
 }
@@ -82,6 +84,8 @@ pub fn square_under(place: Vector) -> Square? {
 }
 
 pub fn all_squares() -> List<Square> {
+  claim every square: Square { result.has(square) }
+
   var squares = List<Square>()
   for y in 0..squares_across {
     for x in 0..squares_across { squares.push(Square { x, y }) }

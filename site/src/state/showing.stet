@@ -5,6 +5,7 @@ import ../rules/game { Game }
 import ../rules/grid { places }
 import ../rules/sketch { is_same_length, sketch_of }
 import ../rules/steiner { shortest_film }
+import ./comparing
 import ./hand
 import ./session
 import ./tug
@@ -49,6 +50,7 @@ pub live scene = Scene {
   },
   marks: @marked.marks,
   sketch: @sketch,
+  look_alike: comparing.shown,
   preview: if @foreseen is none { none } else { hand.pending.last() },
   cursor: hand.cursor,
   bare: @bare,

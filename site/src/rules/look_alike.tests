@@ -1,0 +1,25 @@
+import ./cursor { describe_telling }
+import ./others { points }
+
+fn telling(pins: Str, marks: Str) -> Text {
+  describe_telling(LookAlike(points(pins), points(marks)).telling)
+}
+
+test "the squares that tell two films apart are the same from either side" {
+  (a, b, squares) = each(
+    ("A5 B1 E8 F7 G3", "A5 B1 F7 G3 G8", "E7 to F8 and F7 to G8"),
+    ("A5 B1 F7 G3 H2", "A5 B1 F7 G3 G8", "F7 to G8 and G2 to H3"),
+    ("A5 B1 F7 G3 H2", "A5 B1 E8 F7 G3", "E7 to F8 and G2 to H3"),
+  )
+  expect telling(a, b) == "Outlined squares, where the two films differ: {squares}."
+  expect telling(b, a) == telling(a, b)
+}
+
+// A peephole reaches a tenth of a step over a line of the grid.
+test "a wall along a line of the grid shows on both sides, and squares are told alphabetically" {
+  expect telling("A2 B2 C2", "B2 C2 D2").ends_with(": A1 to B2, A2 to B3, C1 to D2 and C2 to D3.")
+}
+
+test "a pin that slides along a straight wall changes no square" {
+  expect telling("A2 B2 E2", "A2 D2 E2") == "No peephole would tell the two films apart."
+}

@@ -1,0 +1,16 @@
+section { display: grid; }
+
+button {
+  min-height: 2.75rem;
+  border: 1px solid rgb(205 150 255 / 0.45);
+  border-radius: 14px;
+  background: rgb(205 150 255 / 0.1);
+  font-size: 1rem;
+}
+
+button:hover { background: rgb(205 150 255 / 0.18); }
+
+p { margin: 0.5rem 0; color: #dcb8ff; font-size: 0.95rem; text-align: center; }
+
+.choices { display: flex; gap: 0.5rem; }
+.choices button { flex: auto; }

@@ -1,0 +1,33 @@
+// The buttons that go through the look-alikes, and the words for the one that shows. They're below
+// all the rest, so that no other button moves when the check ends.
+import ../rules/cursor { describe_telling }
+import ../rules/grid { names_of }
+import ../state/comparing
+
+pub view LookAlikes() {
+  if not comparing.listed.is_empty() {
+    <section aria-label="Other answers">
+      <button id="show-another" on.click={comparing.show_next()}>"Show another answer"</button>
+      <div role="status">
+        if comparing.shown is some(shown) and comparing.index is some(index) {
+          <p id="answer">
+            "Answer {index + 1} of {comparing.listed.size}: {names_of(shown.pins)}."
+          </p>
+          <p id="outlined" class="sr-only">{describe_telling(shown.telling)}</p>
+        }
+      </div>
+      if comparing.shown is not none {
+        <div class="choices">
+          <button
+            on.click={
+              comparing.hide()
+              Window.focus("show-another")
+            }
+          >
+            "Hide"
+          </button>
+        </div>
+      }
+    </section>
+  }
+}

@@ -1,0 +1,129 @@
+// Showing the look-alikes, and putting them away.
+import test_tabs { BrowserTab, css, wait }
+import ../player { drag, look_at, mark, named, open_game, press, scratch, text_of, wait_for_check }
+import ../rules/grid { Point, all_points, all_squares, names_of }
+
+with test_tabs
+
+const show = "Show another answer"
+
+fn open_marked(plate: Int, squares: Str, marks: Str) -> BrowserTab {
+  tab = open_game("/?plate={plate}")
+  if not squares.is_empty() { scratch(tab, squares) }
+  mark(tab, named(marks))
+  wait_for_check()
+  tab
+}
+
+fn next_answer(tab: BrowserTab) -> Text {
+  tab.click(show)
+  text_of(tab, "#answer")
+}
+
+// A wall or a pin can cover part of an outline, or look like part of one, but never most of it.
+fn outlined(tab: BrowserTab) -> Text {
+  wait(300ms)
+  sides = [(-0.44, 0.0), (0.44, 0.0), (0.0, -0.44), (0.0, 0.44)]
+  squares = all_squares().filter(square => {
+    at = square.center()
+    sides.count(((x, y)) => look_at(tab, at.x + x, at.y + y) == :look_alike) >= 3
+  })
+
+  names_of(squares.map(square => Point { x: square.x, y: square.y }))
+}
+
+// A pin's ring shows even round a mark.
+fn drawn_pins(tab: BrowserTab) -> Text {
+  wait(300ms)
+  ways = [(0.255, 0.0), (0.0, -0.255), (-0.255, 0.0)]
+  names_of(all_points().filter(point => {
+    at = point.place()
+    ways.all(((x, y)) => look_at(tab, at.x + x, at.y + y) == :look_alike)
+  }))
+}
+
+test "there's no button while the check runs, or with no look-alike, or with many" {
+  set_time_limit(120s)
+  expect not open_marked(1, "", "A2 C7 H4").is_visible(show)
+  expect not open_marked(96, "C1 C6 D8 G5 H5", "A3 C9 F1 H7 I1").is_visible(show)
+  tab = open_game("/?plate=31")
+  mark(tab, named("A2 A7 G2 G6"))
+  expect not tab.is_visible(show)
+  wait_for_check()
+  expect tab.is_visible(show) and not tab.is_visible("Hide")
+}
+
+test "each press draws the next look-alike and outlines where it differs, going round" {
+  set_time_limit(120s)
+  tab = open_marked(77, "E4 B3", "A5 B1 F7 G3 G8")
+  expect next_answer(tab) == "Answer 1 of 2: A5, B1, E8, F7 and G3."
+  expect drawn_pins(tab) == "A5, B1, E8, F7 and G3" and outlined(tab) == "E7 and F7"
+  expect text_of(tab, "#outlined").ends_with(": E7 to F8 and F7 to G8.")
+  expect look_at(tab, 4.5, 6.5) == :look_alike
+  expect next_answer(tab) == "Answer 2 of 2: A5, B1, F7, G3 and H2."
+  expect drawn_pins(tab) == "A5, B1, F7, G3 and H2" and outlined(tab) == "F7 and G2"
+  expect text_of(tab, "#outlined").ends_with(": F7 to G8 and G2 to H3.")
+  expect look_at(tab, 4.5, 6.5) == :paint and look_at(tab, 6.5, 1.5) == :look_alike
+  expect next_answer(tab) == "Answer 1 of 2: A5, B1, E8, F7 and G3."
+  tab.click("Hide")
+  expect drawn_pins(tab) == "" and outlined(tab) == "" and text_of(tab, "#answer, #outlined") == ""
+}
+
+test "scratching the outlined squares rules the look-alikes out, and wins" {
+  set_time_limit(120s)
+  tab = open_marked(77, "E4 B3", "A5 B1 E8 F7 G3")
+  tab.click(show)
+  scratch(tab, "F7")
+  expect text_of(tab, "#peepholes-left, #answer") == "4" and drawn_pins(tab) == ""
+  expect text_of(tab, ".coach h2") == "It fits, but so does 1 other"
+  expect next_answer(tab) == "Answer 1 of 1: A5, B1, F7, G3 and H2."
+  expect outlined(tab) == "E7 and G2"
+  scratch(tab, "G2")
+  wait_for_check()
+  expect text_of(tab, ".coach h2") == "It all fits" and not tab.is_visible(show)
+  tab.click("Wipe the paint away")
+  wait(2s)
+  expect tab.attribute(css(".verdict .stars"), "aria-label") == "3 of 3 stars"
+}
+
+test "the first look-alike is the one that's most like the marks" {
+  set_time_limit(120s)
+  (plate, squares, marks, answer) = each(
+    (53, "", "A4 C7 D1 H6 I2", "1: A1, B6, E2, H6 and I1"),
+    (59, "", "B5 C1 D8 I1 I5", "1: B5, D1, E8, I1 and I5"),
+    (96, "B8 G8 H2 H7", "A3 C9 F1 H7 I1", "9: A7, D1, G9, H6 and I1"),
+    (96, "A8 B1 B5 C4 E8 G4 H7", "A3 C9 F1 H7 I1", "1: A1, A8, E8, I2 and I5"),
+  )
+  expect next_answer(open_marked(plate, squares, marks)) == "Answer 1 of {answer}."
+}
+
+test "a look-alike stays through other tools, a refused move and a wipe that's called off" {
+  set_time_limit(120s)
+  tab = open_marked(31, "", "A2 A7 G2 G6")
+  answer = next_answer(tab)
+  press(tab, 8.0, 8.0)
+  drag(tab, (0.0, 1.0), (0.0, 1.0), via: [(3.0, 1.0)])
+  for tool in ["fork", "scratch", "mark"] { tab.click(css("#tool-{tool}")) }
+  tab.click("Wipe the paint away")
+  tab.click("Cancel")
+  expect text_of(tab, "#answer") == answer and drawn_pins(tab) == "A1, A7, G2 and G5"
+}
+
+type Change = mark_moved_back | peephole | other_plate | other_tab | reload | wipe
+
+test "a look-alike goes with any change, and doesn't come back by itself" {
+  set_time_limit(120s)
+  tab = open_marked(31, "", "A2 A7 G2 G6")
+  expect next_answer(tab) == "Answer 1 of 6: A1, A7, G2 and G5."
+  match Change.all[each(0..6)] {
+    :mark_moved_back => for _ in 0..2 { press(tab, 0.0, 1.0) }
+    :peephole => scratch(tab, "H8")
+    :other_plate => for label in ["Next plate", "Previous plate"] { tab.click(label) }
+    :other_tab => drag(open_game("/?plate=31"), (0.0, 1.0), (1.0, 1.0))
+    :reload => tab.reload()
+    :wipe => for label in ["Wipe the paint away", "Wipe it"] { tab.click(label) }
+  }
+
+  wait(300ms)
+  expect text_of(tab, "#answer") == "" and look_at(tab, 6.0, 4.0) != :look_alike
+}
