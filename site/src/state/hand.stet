@@ -3,9 +3,11 @@ import ../rules/cursor { settled, stepped }
 import ../rules/forks { Fork, forks_after, still_riding }
 import ../rules/game { Move }
 import ../rules/geometry { Vector }
+import ../rules/grid { Point }
 import ../rules/rulers { grazed_points }
 import ../rules/stroke { Stroke }
 import ../rules/tools { Tool, moves_for }
+import ./comparing
 import ./session
 import ./tug
 
@@ -16,6 +18,9 @@ pub live forks = still_riding(@placed_forks, session.rulers)
 
 pub live ringed =
   grazed_points(session.rulers.map(ruler => ruler.span) + @forks.flat_map(fork => fork.arms()))
+
+// A press on one of a look-alike's pins is like a press on a ring.
+live other_pins: List<Point> = comparing.shown?.pins else []
 
 // Where the pointer is, if it's over the plate.
 var aim: Vector? = none
@@ -44,7 +49,7 @@ live stroke: Stroke? = if session.game.is_wiped {
 
 // What would happen if the stroke ended now.
 pub live pending: List<Move> =
-  @stroke.map(it => moves_for(@tool, it, session.game, @ringed)) else []
+  @stroke.map(it => moves_for(@tool, it, session.game, @ringed + @other_pins)) else []
 
 pub live pending_forks: List<Fork> = match @stroke {
   some(stroke) if @tool == :fork => forks_after(@forks, session.rulers, stroke)
@@ -57,6 +62,13 @@ task follow_plate {
   restart on session.number
 
   start_afresh()
+}
+
+// If another finger or tab takes a pin from under a press, that press mustn't turn into a scratch.
+task follow_look_alike {
+  restart on @other_pins
+
+  let_go()
 }
 
 pub fn start_afresh() {

@@ -1,6 +1,8 @@
 // Showing the look-alikes, and putting them away.
 import test_tabs { BrowserTab, css, wait }
-import ../player { drag, look_at, mark, named, open_game, press, scratch, text_of, wait_for_check }
+import ../player {
+  drag, look_at, mark, named, open_game, point, press, scratch, text_of, wait_for_check,
+}
 import ../rules/grid { Point, all_points, all_squares, names_of }
 
 with test_tabs
@@ -126,4 +128,37 @@ test "a look-alike goes with any change, and doesn't come back by itself" {
 
   wait(300ms)
   expect text_of(tab, "#answer") == "" and look_at(tab, 6.0, 4.0) != :look_alike
+}
+
+// Its ring is drawn out to 0.28 from the point.
+test "a press on a look-alike's pin costs no peephole, and acts as Mark does" {
+  set_time_limit(120s)
+  tab = open_marked(77, "E4 B3", "A5 B1 F7 G3 G8")
+  tab.click(show)
+  tab.click(css("#tool-scratch"))
+  for (from, to) in [
+    ((4.0, 7.0), (4.0, 7.0)), ((3.81, 7.19), (3.81, 7.19)), ((2.5, 7.5), (4.0, 7.0)),
+  ] {
+    wait(1s)
+    drag(tab, from, to)
+    expect text_of(tab, ".coach h2, #peepholes-left") == "5|No marks left"
+  }
+
+  // It isn't called a ring, and the same place is only paint once the look-alike has gone.
+  expect tab.is_visible(css("#answer")) and not text_of(tab, "#on-plate").contains("E8")
+  tab.click("Hide")
+  press(tab, 3.81, 7.19)
+  expect text_of(tab, "#peepholes-left") == "4"
+}
+
+test "a press on a look-alike's pin costs nothing, even if the pin goes before it ends" {
+  set_time_limit(120s)
+  tab = open_marked(31, "", "A2 A7 G2 G6")
+  tab.click(show)
+  tab.click(css("#tool-scratch"))
+  point(tab, 6.1, 4.1)
+  tab.pointer_down()
+  tab.fire_event(each(show, "Hide"), "click")
+  tab.pointer_up()
+  expect text_of(tab, "#peepholes-left, #marks-left") == "4|0"
 }
