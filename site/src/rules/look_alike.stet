@@ -1,5 +1,6 @@
 // One look-alike, set beside the player's marks.
 import ./film { Film }
+import ./game { Move }
 import ./grid { Point, Square, all_squares, places }
 import ./peephole { look }
 import ./sketch { fits_peepholes }
@@ -18,4 +19,11 @@ pub fn LookAlike.new(pins: [Point], marks: [Point]) -> LookAlike {
   (film, sketch) = (shortest_film(places(pins)), shortest_film(places(marks)))
   telling = all_squares().filter(square => not fits_peepholes(film, [look(sketch, square)]))
   LookAlike { pins, film, telling }
+}
+
+// The moves that take the marks to its pins.
+pub fn LookAlike.moves_from(self, marks: [Point]) -> List<Move> {
+  claim every move in result { move is :unmark(_) | :mark(_) }
+
+  marks.map(point => Move.unmark(point)) + @pins.map(point => Move.mark(point))
 }

@@ -1,5 +1,6 @@
 import ./cursor { describe_telling }
-import ./others { points }
+import ./grid { are_distinct }
+import ./others { played, points }
 
 fn telling(pins: Str, marks: Str) -> Text {
   describe_telling(LookAlike(points(pins), points(marks)).telling)
@@ -22,4 +23,11 @@ test "a wall along a line of the grid shows on both sides, and squares are told 
 
 test "a pin that slides along a straight wall changes no square" {
   expect telling("A2 B2 E2", "A2 D2 E2") == "No peephole would tell the two films apart."
+}
+
+test "the marks move to a look-alike's pins, however many they share" (pins: [Point; 3]) {
+  if not are_distinct(pins) { return }
+  game = played(1, "G7", "A1 A2 B1")
+  moved = game.after(LookAlike(pins, game.marks).moves_from(game.marks))
+  expect moved.marks == pins and moved.scratched == game.scratched and not moved.is_wiped
 }

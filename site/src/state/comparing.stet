@@ -45,3 +45,9 @@ pub fn show_next() {
 }
 
 pub fn hide() { @choice = none }
+
+// If another tab has played since, the look-alike goes, and the marks are left alone.
+pub fn use_shown() {
+  session.catch_up()
+  if @shown is some(it) { session.play(it.moves_from(session.game.marks)) }
+}

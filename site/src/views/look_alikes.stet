@@ -18,16 +18,22 @@ pub view LookAlikes() {
       </div>
       if comparing.shown is not none {
         <div class="choices">
-          <button
-            on.click={
-              comparing.hide()
-              Window.focus("show-another")
-            }
-          >
-            "Hide"
-          </button>
+          <Choice on.choose={comparing.use_shown()}>"Use these marks"</Choice>
+          <Choice on.choose={comparing.hide()}>"Hide"</Choice>
         </div>
       }
     </section>
   }
+}
+
+// The button goes when it's pressed, so it hands the focus back.
+view Choice(children: view(), on.choose) {
+  <button
+    on.click={
+      on.choose()
+      Window.focus("show-another")
+    }
+  >
+    children()
+  </button>
 }

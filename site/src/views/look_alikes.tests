@@ -162,3 +162,57 @@ test "a press on a look-alike's pin costs nothing, even if the pin goes before i
   tab.pointer_up()
   expect text_of(tab, "#peepholes-left, #marks-left") == "4|0"
 }
+
+test "a look-alike's marks can be used and are saved, and the old ones become a look-alike" {
+  set_time_limit(120s)
+  tab = open_marked(31, "", "A2 A7 G2 G6")
+  expect List.filled_by(6, _ => next_answer(tab)) == [
+    "Answer 1 of 6: A1, A7, G2 and G5.", "Answer 2 of 6: A3, A7, G2 and G7.",
+    "Answer 3 of 6: A4, A7, G2 and G8.", "Answer 4 of 6: A5, A7, G2 and G9.",
+    "Answer 5 of 6: A7, B2, G2 and H6.", "Answer 6 of 6: A7, B3, G2 and H7.",
+  ]
+  for _ in 0..2 { tab.click(show) }
+  tab.click("Use these marks")
+  if each(false, true) { tab.reload() }
+  expect drawn_pins(tab) == "" and text_of(tab, "#on-plate").ends_with("Marked: A3, A7, G2 and G7.")
+  expect text_of(tab, "#peepholes-left, .coach h2, #answer") == "4|It fits, but so do 6 others"
+  tab.click(show)
+  expect next_answer(tab) == "Answer 2 of 6: A2, A7, G2 and G6."
+}
+
+test "marks that were nearly tied don't become a look-alike" {
+  set_time_limit(120s)
+  tab = open_marked(59, "", "B5 C1 D8 I1 I5")
+  tab.click(show)
+  tab.click("Use these marks")
+  wait_for_check()
+  expect text_of(tab, ".coach h2") == "It all fits" and not tab.is_visible(show)
+}
+
+// A tab that the browser has frozen doesn't hear what another saves.
+test "a look-alike isn't used if another tab has played since, even if this one hasn't heard" {
+  set_time_limit(120s)
+  tab = open_marked(31, "", "A2 A7 G2 G6")
+  tab.click(show)
+  saved = tab.stored(:unsent, "peepholes") else panic("the marks are saved")
+  newer = each(
+    saved.replace(`"scratched":[]`, `"scratched":[{"x":0,"y":2}]`),
+    saved.replace(`{"x":0,"y":1}`, `{"x":8,"y":8}`),
+  )
+  tab.store(:unsent, "peepholes", newer, is_heard: false)
+  tab.click("Use these marks")
+  expect newer != saved and tab.stored(:unsent, "peepholes") == newer
+  expect text_of(tab, "#answer") == ""
+}
+
+test "the look-alikes can be shown, hidden and used by the keyboard" {
+  set_time_limit(120s)
+  tab = open_marked(31, "", "A2 A7 G2 G6")
+  tab.focus("Wipe the paint away")
+  for key in ["tab", "enter", "enter"] { tab.press(key) }
+  expect text_of(tab, "#answer") == "Answer 2 of 6: A3, A7, G2 and G7."
+  for key in ["tab", "tab", "enter"] { tab.press(key) }
+  expect text_of(tab, "#answer") == "" and tab.is_focused(show)
+  for key in ["enter", "tab", "enter"] { tab.press(key) }
+  expect text_of(tab, "#on-plate").ends_with("Marked: A1, A7, G2 and G5.") and tab.is_focused(show)
+}
