@@ -1,6 +1,6 @@
 // What shows together on a phone, whichever way up it's held.
 import test_tabs { BrowserTab, css, open_blank_tab, wait }
-import ../player { named, pixels, text_of }
+import ../player { named, pixels, text_of, wait_for_check }
 
 with test_tabs
 
@@ -74,4 +74,26 @@ test "on a phone on its side, a scroll reaches the wipe, and a double tap on it 
   wait(1s)
   yes = tab.bounding_box("Wipe it")
   expect yes.y + yes.height <= F64(height) and not yes.overlaps(button)
+}
+
+test "on a phone, a scroll reaches the look-alikes' buttons, and the rest still fits together" {
+  set_time_limit(120s)
+  (width, height) = each((360, 640), (390, 844), (667, 375), (844, 390))
+  tab = open_on_phone("/?plate=31", width, height)
+  tap_marks(tab, "A2 A7 G2 G6")
+  wait_for_check()
+  expect_fit(tab, width, height)
+  for label in ["Show another answer", "Hide", "Show another answer", "Use these marks"] {
+    tab.scroll_by(css(".toolbox"), 0.0, 999.0)
+    wait(1s)
+    button = tab.bounding_box(label)
+    expect button.y + button.height <= F64(height) and button.height >= 44.0
+    tab.tap(label)
+    tab.scroll_by(css(".toolbox"), 0.0, -999.0)
+    wait(1s)
+    expect tab.is_visible(css("#answer")) == (label == "Show another answer")
+    expect_fit(tab, width, height)
+  }
+
+  expect text_of(tab, "#on-plate").ends_with("Marked: A1, A7, G2 and G5.")
 }

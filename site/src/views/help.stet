@@ -29,6 +29,13 @@ pub view Help(on.close) {
       "Once every pin has a mark, you’ll see the film that your marks would hold, and its length. "
       "Finding every pin earns a star, and each peephole that you save earns another, up to three."
     </p>
+    <p>
+      "Marks can fit the peepholes and the length, and still be wrong. So once yours fit, the page "
+      "checks for other answers, and says “It all fits” only if there are none. If there are one to "
+      "nine, “Show another answer” draws each in purple, and outlines the squares where a peephole "
+      "would tell it from yours. “Use these marks” moves your marks to it, and “Hide” puts it away. "
+      "Looking is free."
+    </p>
     <shortcuts.Sheet commands={commands}/>
     <p class="muted">
       "On the plate, the arrow keys move a cursor, and Enter or Space presses. After the wipe, "

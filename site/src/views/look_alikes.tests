@@ -216,3 +216,9 @@ test "the look-alikes can be shown, hidden and used by the keyboard" {
   for key in ["enter", "tab", "enter"] { tab.press(key) }
   expect text_of(tab, "#on-plate").ends_with("Marked: A1, A7, G2 and G5.") and tab.is_focused(show)
 }
+
+test "the help explains the buttons" {
+  tab = open_game()
+  tab.click("How to play")
+  expect tab.has_text(css("dialog"), each(show, "Use these marks", "Hide"))
+}
