@@ -1,7 +1,8 @@
 // Whether the player should be asked before the paint is wiped.
 import ./coach { advise }
+import ./evidence { evidence_of }
 import ./game { Game, Refusal }
-import ./grid { places }
+import ./grid { Point, places }
 import ./others { Answers, others_of }
 import ./sketch { comparison, fits_peepholes, is_same_length, sketch_of }
 import ./steiner { shortest_film }
@@ -54,5 +55,25 @@ pub proof fn no_warning_is_passed_over(
       and advise(game, sketch, others, tool, refusal) returns :misfit | :wrong_length | :checking
         | :scratch_more | :must_guess {
     if doubt_about(game, answers) returns doubt { doubt is not none }
+  }
+}
+
+// Nobody is told "It all fits", or let wipe unasked, and then loses to pins that the search found.
+// That it always finds them is tested in search.tests.
+pub proof fn sure_marks_win(
+  game: Game,
+  answers: Answers,
+  pins: List<Point>,
+  tool: Tool,
+  refusal: Refusal?,
+) {
+  spec is_safe = answers.evidence == evidence_of(game)
+    and if answers.sets.has(pins) { pins.all(pin => game.marks.has(pin)) }
+
+  claim if doubt_about(game, answers) returns none { is_safe }
+  claim if sketch_of(game) returns sketch
+      and others_of(game, answers) returns others
+      and advise(game, sketch, others, tool, refusal) returns :all_agrees {
+    is_safe
   }
 }

@@ -14,6 +14,23 @@ pub fn Answers.new(evidence: Evidence) -> Answers {
   Answers { evidence, sets: find_answers(evidence) }
 }
 
+// The answers that aren't the marks.
+fn Answers.besides(self, marks: [Point]) -> List<List<Point>> {
+  claim is_permutation(result, @sets.filter(set => set.any(point => not marks.has(point))))
+
+  // Those that share the most points with the marks come first, and ties go alphabetically.
+  claim every i in 1..result.size {
+    (earlier, later) = (shared(result[i - 1], marks), shared(result[i], marks))
+    earlier > later or (earlier == later and names_of(result[i - 1]) <= names_of(result[i]))
+  }
+
+  @sets
+    .filter(set => set.any(point => not marks.has(point)))
+    .sorted_by(set => (-shared(set, marks), names_of(set)))
+}
+
+fn shared(set: [Point], marks: [Point]) -> Int { set.count(point => marks.has(point)) }
+
 pub type Others = unknown | alone | few(look_alikes: List<List<Point>>) | many
 
 pub fn others_of(game: Game, answers: Answers?) -> Others {
@@ -22,36 +39,20 @@ pub fn others_of(game: Game, answers: Answers?) -> Others {
     == (marks_fit(game) and answers is some(found) and found.evidence == evidence_of(game))
 
   claim if answers is some(found) {
-    count = found.sets.count(set => set.any(point => not game.marks.has(point)))
     match result {
       :unknown => true
-      :alone => count == 0
-      :few(sets) => 1 <= count <= 9 and sets.size == count
-      :many => count >= 10
-    }
-  }
-
-  // Those that are listed are the answers that aren't the marks.
-  claim if answers is some(found) and result is :few(sets) {
-    is_permutation(sets, found.sets.filter(set => set.any(point => not game.marks.has(point))))
-  }
-
-  // Those that share the most points with the marks come first, and ties go alphabetically.
-  claim if result is :few(sets) {
-    every i in 1..sets.size {
-      earlier = sets[i - 1].count(point => game.marks.has(point))
-      later = sets[i].count(point => game.marks.has(point))
-      earlier > later or (earlier == later and names_of(sets[i - 1]) <= names_of(sets[i]))
+      :alone => every set in found.sets { set.all(point => game.marks.has(point)) }
+      :few(sets) => 1 <= sets.size <= 9 and sets == found.besides(game.marks)
+      :many => found.besides(game.marks).size >= 10
     }
   }
 
   found = answers else return :unknown
   if not marks_fit(game) or found.evidence != evidence_of(game) { return :unknown }
-  sets = found.sets.filter(set => set.any(point => not game.marks.has(point)))
-  match sets.size {
+  look_alikes = found.besides(game.marks)
+  match look_alikes.size {
     0 => :alone
-    1..=9 =>
-      :few(sets.sorted_by(set => (-set.count(point => game.marks.has(point)), names_of(set))))
+    1..=9 => :few(look_alikes)
     else => :many
   }
 }
