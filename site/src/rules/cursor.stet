@@ -54,3 +54,11 @@ pub fn describe_telling(squares: [Square]) -> Text {
   if squares.is_empty() { return "No peephole would tell the two films apart." }
   "Outlined squares, where the two films differ: {listed(squares.map(square_name))}."
 }
+
+pub fn describe_suggestion(best: Square?) -> Text {
+  square = best else return "No peephole would tell these answers apart."
+  "Try square {square_name(square)}."
+}
+
+expect describe_suggestion(Square { x: 4, y: 6 }) == "Try square E7 to F8."
+expect describe_suggestion(none) == "No peephole would tell these answers apart."

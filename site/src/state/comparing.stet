@@ -12,9 +12,9 @@ pub live listed: List<List<Point>> = match others_of(session.game, check.answers
 }
 
 // A choice lasts only for as long as none of these changes.
-data Position { plate: Int, scratched: List<Square>, marks: List<Point> }
+pub data Position { plate: Int, scratched: List<Square>, marks: List<Point> }
 
-live position = Position {
+pub live position = Position {
   plate: session.number,
   scratched: session.game.scratched,
   marks: in_order(session.game.marks),

@@ -14,3 +14,7 @@ p { margin: 0.5rem 0; color: #dcb8ff; font-size: 0.95rem; text-align: center; }
 
 .choices { display: flex; gap: 0.5rem; }
 .choices button { flex: auto; }
+
+.suggest { border-color: rgb(110 231 150 / 0.45); background: rgb(110 231 150 / 0.1); }
+.suggest:hover { background: rgb(110 231 150 / 0.18); }
+#suggestion { color: #9df0b8; }

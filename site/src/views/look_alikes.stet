@@ -1,13 +1,24 @@
-// The buttons that go through the look-alikes, and the words for the one that shows. They're below
-// all the rest, so that no other button moves when the check ends.
-import ../rules/cursor { describe_telling }
+// The buttons that go through the look-alikes or suggest a square, and the words for what shows.
+// They're below all the rest, so that no other button moves when the check ends.
+import ../rules/cursor { describe_suggestion, describe_telling }
 import ../rules/grid { names_of }
 import ../state/comparing
+import ../state/suggesting
 
 pub view LookAlikes() {
   if not comparing.listed.is_empty() {
     <section aria-label="Other answers">
-      <button id="show-another" on.click={comparing.show_next()}>"Show another answer"</button>
+      <div class="choices">
+        <button id="show-another" on.click={comparing.show_next()}>"Show another answer"</button>
+        if suggesting.is_offered {
+          <button class="suggest" on.click={suggesting.ask()}>"Suggest a square"</button>
+        }
+      </div>
+      <div role="status">
+        if suggesting.shown is some(shown) {
+          <p id="suggestion">{describe_suggestion(shown.square)}</p>
+        }
+      </div>
       <div role="status">
         if comparing.shown is some(shown) and comparing.index is some(index) {
           <p id="answer">

@@ -9,7 +9,7 @@ with test_tabs
 
 const show = "Show another answer"
 
-fn open_marked(plate: Int, squares: Str, marks: Str) -> BrowserTab {
+pub fn open_marked(plate: Int, squares: Str, marks: Str) -> BrowserTab {
   tab = open_game("/?plate={plate}")
   if not squares.is_empty() { scratch(tab, squares) }
   mark(tab, named(marks))
@@ -211,9 +211,9 @@ test "the look-alikes can be shown, hidden and used by the keyboard" {
   tab.focus("Wipe the paint away")
   for key in ["tab", "enter", "enter"] { tab.press(key) }
   expect text_of(tab, "#answer") == "Answer 2 of 6: A3, A7, G2 and G7."
-  for key in ["tab", "tab", "enter"] { tab.press(key) }
+  for key in ["tab", "tab", "tab", "enter"] { tab.press(key) }
   expect text_of(tab, "#answer") == "" and tab.is_focused(show)
-  for key in ["enter", "tab", "enter"] { tab.press(key) }
+  for key in ["enter", "tab", "tab", "enter"] { tab.press(key) }
   expect text_of(tab, "#on-plate").ends_with("Marked: A1, A7, G2 and G5.") and tab.is_focused(show)
 }
 
