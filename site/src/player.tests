@@ -55,7 +55,7 @@ pub fn color(tab: BrowserTab, x: F64, y: F64) -> TestColor {
   tab.color_at(css("canvas"), pixels(tab, x), pixels(tab, y))
 }
 
-pub type Look = paint | glass | film | ruler | mark | fork | look_alike | other
+pub type Look = paint | glass | film | ruler | mark | fork | look_alike | target | other
 
 pub fn look_at(tab: BrowserTab, x: F64, y: F64) -> Look {
   TestColor { r, g, b, .. } = color(tab, x, y)
@@ -63,6 +63,7 @@ pub fn look_at(tab: BrowserTab, x: F64, y: F64) -> Look {
   if r > 200 and g < 70 { return :mark }
   if b > 200 and r < 70 { return :fork }
   if 110 < r < 160 and g < 80 and b > 160 { return :look_alike }
+  if r < 40 and 110 < g < 160 and b < 90 { return :target }
   if r - b > 45 and g - b > 25 { return :ruler }
   if r > 180 and 4 < g - r < 26 and 0 < g - b < 14 { return :paint }
   if min(r, min(g, b)) > 150 and max(r, max(g, b)) > 235 { :film } else { :other }

@@ -4,7 +4,7 @@ import ../rules/film { Film }
 import ../rules/forks { Fork }
 import ../rules/game { Move }
 import ../rules/geometry { Vector }
-import ../rules/grid { Point }
+import ../rules/grid { Point, Square }
 import ../rules/look_alike { LookAlike }
 import ../rules/peephole { Sight }
 import ../rules/rulers { Ruler }
@@ -16,6 +16,7 @@ import ./overlay { draw_look_alike }
 import ./pen { Pen, fit_to_plate }
 import ./reveal { Bare, blade_at, clip_behind, draw_bare, draw_squeegee }
 import ./surfaces { Surfaces, lay }
+import ./target { draw_target }
 
 // All that there is to draw.
 pub data Scene {
@@ -27,6 +28,7 @@ pub data Scene {
   marks: List<Point>,
   sketch: Film?,
   look_alike: LookAlike?,
+  suggested: Square?,
   preview: Move?,
   cursor: Vector?,
   bare: Bare?,
@@ -88,6 +90,7 @@ fn draw_painted(pen: Pen, scene: Scene, motion: Motion, surfaces: Surfaces) {
   if scene.ghost_fork is some(fork) { draw_fork(pen, fork, 0.45) }
   draw_rings(pen, rulers.map(ruler => ruler.span), ruler_ink)
   if scene.look_alike is some(other) { draw_look_alike(pen, other) }
+  if scene.suggested is some(square) { draw_target(pen, square) }
   if scene.sketch is some(film) { draw_sketch(pen, film) }
   for point in scene.marks { draw_mark(pen, point) }
   if scene.preview is some(move) { draw_preview(pen, move) }

@@ -8,6 +8,7 @@ import ../rules/steiner { shortest_film }
 import ./comparing
 import ./hand
 import ./session
+import ./suggesting
 import ./tug
 
 // The marks as the stroke would leave them, unless it would be refused.
@@ -51,6 +52,7 @@ pub live scene = Scene {
   marks: @marked.marks,
   sketch: @sketch,
   look_alike: comparing.shown,
+  suggested: suggesting.shown?.square,
   preview: if @foreseen is none { none } else { hand.pending.last() },
   cursor: hand.cursor,
   bare: @bare,

@@ -10,8 +10,11 @@ pub live is_offered = not comparing.listed.is_empty() and session.game.peepholes
 pub data Suggestion { made_in: Position, square: Square? }
 var latest: Suggestion? = none
 
-pub live shown: Suggestion? =
-  if @is_offered and @latest?.made_in == comparing.position { @latest } else { none }
+pub live shown: Suggestion? = if @is_offered and @latest?.made_in == comparing.position {
+  @latest
+} else {
+  none
+}
 
 // It doesn't come back if the marks do.
 task follow_position {

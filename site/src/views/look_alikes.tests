@@ -23,7 +23,7 @@ fn next_answer(tab: BrowserTab) -> Text {
 }
 
 // A wall or a pin can cover part of an outline, or look like part of one, but never most of it.
-fn outlined(tab: BrowserTab) -> Text {
+pub fn outlined(tab: BrowserTab) -> Text {
   wait(300ms)
   sides = [(-0.44, 0.0), (0.44, 0.0), (0.0, -0.44), (0.0, 0.44)]
   squares = all_squares().filter(square => {
