@@ -97,3 +97,29 @@ test "on a phone, a scroll reaches the look-alikes' buttons, and the rest still 
 
   expect text_of(tab, "#on-plate").ends_with("Marked: A1, A7, G2 and G5.")
 }
+
+// The button has to stay put, or the second half of a double tap could land on "Use these marks".
+test "on a phone, one scroll reaches the suggestion and its button, and the rest still fits" {
+  set_time_limit(120s)
+  (width, height) = each((360, 640), (390, 844), (640, 310), (844, 390))
+  tab = open_on_phone("/?plate=31", width, height)
+  tap_marks(tab, "A2 A7 G2 G6")
+  wait_for_check()
+  tab.scroll_by(css(".toolbox"), 0.0, 999.0)
+  wait(1s)
+  button = tab.bounding_box("Suggest a square")
+  expect button.height >= 44.0 and button.y == tab.bounding_box("Show another answer").y
+  tab.tap("Suggest a square")
+  expect text_of(tab, "#suggestion") == "Try square B4 to C5."
+
+  // A button shrinks a little about its middle as it's pressed.
+  pressed = tab.bounding_box("Suggest a square")
+  expect (pressed.y + pressed.height / 2.0 - button.y - button.height / 2.0).abs() < 0.01
+  for box in [button, tab.bounding_box(css("#suggestion"))] {
+    expect box.x + box.width <= F64(width) and box.y + box.height <= F64(height)
+  }
+
+  tab.scroll_by(css(".toolbox"), 0.0, -999.0)
+  wait(1s)
+  expect_fit(tab, width, height)
+}

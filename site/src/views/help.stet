@@ -36,6 +36,11 @@ pub view Help(on.close) {
       "would tell it from yours. “Use these marks” moves your marks to it, and “Hide” puts it away. "
       "Looking is free."
     </p>
+    <p>
+      "While you have a peephole left, “Suggest a square” picks for you. It puts a green target on "
+      "the square that leaves the fewest of those answers, even if you’re unlucky. Asking is free "
+      "too, and you still scratch the square yourself."
+    </p>
     <shortcuts.Sheet commands={commands}/>
     <p class="muted">
       "On the plate, the arrow keys move a cursor, and Enter or Space presses. After the wipe, "

@@ -14,18 +14,20 @@ pub view LookAlikes() {
           <button class="suggest" on.click={suggesting.ask()}>"Suggest a square"</button>
         }
       </div>
-      <div role="status">
-        if suggesting.shown is some(shown) {
-          <p id="suggestion">{describe_suggestion(shown.square)}</p>
-        }
-      </div>
-      <div role="status">
-        if comparing.shown is some(shown) and comparing.index is some(index) {
-          <p id="answer">
-            "Answer {index + 1} of {comparing.listed.size}: {names_of(shown.pins)}."
-          </p>
-          <p id="outlined" class="sr-only">{describe_telling(shown.telling)}</p>
-        }
+      <div class="words">
+        <div role="status">
+          if suggesting.shown is some(shown) {
+            <p id="suggestion">{describe_suggestion(shown.square)}</p>
+          }
+        </div>
+        <div role="status">
+          if comparing.shown is some(shown) and comparing.index is some(index) {
+            <p id="answer">
+              "Answer {index + 1} of {comparing.listed.size}: {names_of(shown.pins)}."
+            </p>
+            <p id="outlined" class="sr-only">{describe_telling(shown.telling)}</p>
+          }
+        </div>
       </div>
       if comparing.shown is not none {
         <div class="choices">

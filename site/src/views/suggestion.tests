@@ -182,3 +182,9 @@ test "the keyboard can ask by Enter or Space, and keeps its place" {
   for key in ["tab", each("enter", "space")] { tab.press(key) }
   expect suggestion(tab) == "Try square C4 to D5." and tab.is_focused(suggest)
 }
+
+test "the help explains the button" {
+  tab = open_game()
+  tab.click("How to play")
+  expect tab.has_text(css("dialog"), suggest)
+}
