@@ -81,6 +81,10 @@ fn draw_painted(pen: Pen, scene: Scene, motion: Motion, surfaces: Surfaces) {
   claim before draw_mark(_, drawn) { scene.marks.has(drawn) }
   claim every placed in scene.forks { draw_fork(fork: placed) called }
 
+  // The suggested square gets a target, and no other does.
+  claim if scene.suggested is some(best) { draw_target(square: best) called }
+  claim before draw_target(_, drawn) { scene.suggested == drawn }
+
   lay(pen, surfaces.paint)
   rulers = scene.rulers.map(ruler => slid_out(ruler, motion.reach(ruler)))
   for ruler in rulers { draw_ruler(pen, ruler) }

@@ -75,3 +75,20 @@ fn worst_case(twins: [Game], in_play: [List<Point>], square: Square) -> Int {
 
   most
 }
+
+// A dealt film differs from an answer's by rounding, since its pins come in another order.
+test "on each four-pin plate, taking the suggestions leaves only the pins, with peepholes to spare" {
+  set_time_limit(120s)
+  number = each(26..=50)
+  var game = Game(deal(number)).after(deal(number).layout.pins.map(pin => :mark(pin)))
+  var left = searched(game).sets
+  while left.size > 1 {
+    look_alikes = left.filter(set => set.any(point => not game.marks.has(point)))
+    game.play(:scratch(suggestion_for(game, look_alikes) else panic("the films differ")))
+    fitting = left.filter(set => evidence_of(game).admits(set))
+    expect 1 <= fitting.size < left.size
+    left = fitting
+  }
+
+  expect others_of(game, searched(game)) == :alone and game.peepholes_left() >= 2
+}

@@ -16,15 +16,18 @@ pub live shown: Suggestion? = if @is_offered and @latest?.made_in == comparing.p
   none
 }
 
-// It doesn't come back if the marks do.
+// One that has gone is forgotten, so it doesn't come back if the marks do.
 task follow_position {
   restart on comparing.position
 
   @latest = @shown
 }
 
-// Another tab may have opened the square that would have been best.
 pub fn ask() {
+  // Asking saves nothing, so it can't cost a peephole or a star, or move a mark.
+  claim never uses Storage.set
+
+  // Another tab may have opened the square that would have been best.
   session.catch_up()
   if not @is_offered { return }
   square = suggestion_for(session.game, comparing.listed)
