@@ -8,6 +8,15 @@ pub fn open_game(address: Str = "/") -> BrowserTab {
   tab
 }
 
+pub fn open_on_phone(address: Str, width: Int, height: Int) -> BrowserTab {
+  tab = open_blank_tab()
+  tab.add_touch_screen()
+  tab.set_frame_rate(4)
+  tab.resize(width, height)
+  tab.visit(address)
+  tab
+}
+
 // The grid is 8 steps wide, and has a margin of 0.8 on each side.
 pub fn pixels(tab: BrowserTab, steps: F64) -> F64 {
   (steps + 0.8) / 9.6 * tab.bounding_box(css("canvas")).width
@@ -30,6 +39,18 @@ pub fn drag(tab: BrowserTab, from: (F64, F64), to: (F64, F64), via: [(F64, F64)]
   tab.pointer_up()
 }
 
+// `x` and `y` are in pixels.
+pub fn tap_at(tab: BrowserTab, x: F64, y: F64, by_finger: Bool) {
+  if by_finger {
+    tab.finger_down(css("canvas"), x, y)
+    tab.finger_up()
+  } else {
+    tab.point_at(css("canvas"), x, y)
+    tab.pointer_down()
+    tab.pointer_up()
+  }
+}
+
 // The places of grid points that are given by name, as in "A2 C7".
 pub fn named(names: Str) -> List<(F64, F64)> {
   names.split(' ').list().map(name => (F64(name[0] - 'A'), F64(name[1] - '1')))
@@ -38,6 +59,11 @@ pub fn named(names: Str) -> List<(F64, F64)> {
 pub fn mark(tab: BrowserTab, points: [(F64, F64)]) {
   tab.click(css("#tool-mark"))
   for (x, y) in points { press(tab, x, y) }
+}
+
+pub fn tap_marks(tab: BrowserTab, names: Str) {
+  tab.tap(css("#tool-mark"))
+  for (x, y) in named(names) { tap_at(tab, pixels(tab, x), pixels(tab, y), true) }
 }
 
 // Squares go by their top left points.

@@ -1,25 +1,8 @@
 // What shows together on a phone, whichever way up it's held.
-import test_tabs { BrowserTab, css, open_blank_tab, wait }
-import ../player { named, pixels, text_of, wait_for_check }
+import test_tabs { BrowserTab, css, wait }
+import ../player { open_on_phone, tap_marks, text_of, wait_for_check }
 
 with test_tabs
-
-fn open_on_phone(address: Str, width: Int, height: Int) -> BrowserTab {
-  tab = open_blank_tab()
-  tab.add_touch_screen()
-  tab.set_frame_rate(4)
-  tab.resize(width, height)
-  tab.visit(address)
-  tab
-}
-
-fn tap_marks(tab: BrowserTab, names: Str) {
-  tab.tap(css("#tool-mark"))
-  for (x, y) in named(names) {
-    tab.finger_down(css("canvas"), pixels(tab, x), pixels(tab, y))
-    tab.finger_up()
-  }
-}
 
 fn expect_fit(tab: BrowserTab, width: Int, height: Int) {
   boxes = tab.bounding_boxes(css("h1, nav button, .frame, .goal, .readouts > div, .toolbox button"))

@@ -1,6 +1,6 @@
 // What the pointer does on the plate when a press is hasty, or wanders.
 import test_tabs { BrowserTab, css, wait }
-import ../player { drag, first_pins, mark, open_game, pixels, point, press, text_of }
+import ../player { drag, first_pins, mark, open_game, pixels, point, press, tap_at, text_of }
 
 with test_tabs
 
@@ -45,18 +45,6 @@ test "a press counts if it comes after a pause, or somewhere else" {
   wait(pause)
   press(tab, x, 1.5)
   expect text_of(tab, "#peepholes-left") == "1"
-}
-
-// `x` and `y` are in pixels.
-fn tap_at(tab: BrowserTab, x: F64, y: F64, by_finger: Bool) {
-  if by_finger {
-    tab.finger_down(css("canvas"), x, y)
-    tab.finger_up()
-  } else {
-    tab.point_at(css("canvas"), x, y)
-    tab.pointer_down()
-    tab.pointer_up()
-  }
 }
 
 // The taps are either side of the line between the squares E2 to F3 and F2 to G3.
