@@ -40,12 +40,12 @@ pub fn drag(tab: BrowserTab, from: (F64, F64), to: (F64, F64), via: [(F64, F64)]
 }
 
 // `x` and `y` are in pixels.
-pub fn tap_at(tab: BrowserTab, x: F64, y: F64, by_finger: Bool) {
+pub fn tap_at(tab: BrowserTab, x: F64, y: F64, by_finger: Bool, target: Str = "canvas") {
   if by_finger {
-    tab.finger_down(css("canvas"), x, y)
+    tab.finger_down(css(target), x, y)
     tab.finger_up()
   } else {
-    tab.point_at(css("canvas"), x, y)
+    tab.point_at(css(target), x, y)
     tab.pointer_down()
     tab.pointer_up()
   }
