@@ -13,6 +13,9 @@
   --plate-size: max(20rem, min(100dvh - 7rem, 100vw - 27rem, 60rem));
 }
 
+/* A scroll bar that came and went would shift the plate, so it's always there. */
+html { overflow-y: scroll; }
+
 body {
   background: #0b1018 radial-gradient(120% 90% at 35% 30%, #182536, #0b1018 70%) no-repeat;
   min-height: 100dvh;

@@ -36,3 +36,14 @@ for (const [width, height] of [[1366, 650], [1280, 500], [900, 640], [400, 760],
     assert(await tab.read("document.documentElement.scrollWidth <= document.documentElement.clientWidth"));
   });
 }
+
+// The press comes before the page has been told of the scroll.
+await play({ plate: 26, width: 1366, height: 650 }, async (tab) => {
+  await tab.mark("B4 D9 G2 I8");
+  await tab.until(`document.querySelector("#show-another")`);
+  await tab.read(`addEventListener("scroll", (it) => it.stopImmediatePropagation(), true); scrollTo(0, 999)`);
+  const before = await tab.box("canvas");
+  await tab.clickAt(await tab.spot(8, 7));
+  await tab.until(`!document.querySelector("#show-another")`);
+  assert.deepEqual(await tab.box("canvas"), before);
+});

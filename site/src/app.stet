@@ -1,8 +1,10 @@
 // A puzzle in which the player finds hidden pins, through a few peepholes onto a soap film.
+import browser
 import widgets/dialog
 import widgets/shortcuts
 import ./rules/doubt { doubt_about }
 import ./state/hand
+import ./state/height
 import ./state/session
 import ./views/coach { Coach }
 import ./views/header { Header }
@@ -36,6 +38,8 @@ view Page() {
 
   <div
     class="bench dark"
+    style.min-height="{height.least}px"
+    on.mount={height.hold(element)}
     on.keydown={if @listener.press(event, commands) is some(shortcut) { run(shortcut) }}
   >
     <Header on.help={@is_helping = true}/>

@@ -1,5 +1,6 @@
 // The buttons that go through the look-alikes or suggest a square, and the words for what shows.
 // They're below all the rest, so that no other button moves when the check ends.
+import browser
 import ../rules/cursor { describe_suggestion, describe_telling }
 import ../rules/grid { names_of }
 import ../state/comparing
@@ -39,12 +40,12 @@ pub view LookAlikes() {
   }
 }
 
-// The button goes when it's pressed, so it hands the focus back.
+// The button goes when it's pressed, so it hands the focus back. A scroll would move the plate.
 view Choice(children: view(), on.choose) {
   <button
     on.click={
       on.choose()
-      Window.focus("show-another")
+      document.element("button#show-another").focus(prevent_scroll: true)
     }
   >
     children()

@@ -2,7 +2,7 @@
 import browser
 import ../picture/scene { animate }
 import ../rules/cursor { describe_cursor, describe_plate }
-import ../rules/geometry { Vector }
+import ../rules/geometry { Segment, Vector }
 import ../rules/grid { margin, plate_width }
 import ../state/clicks
 import ../state/hand
@@ -13,12 +13,28 @@ fn place_of(event: PointerEvent) -> Vector {
   Vector { x: event.x, y: event.y } * (plate_width / event.width) - Vector { x: margin, y: margin }
 }
 
+// The plate's top left and bottom right corners, in the window.
+fn corners_of(event: PointerEvent) -> Segment {
+  from = Vector { x: event.client_x - event.x, y: event.client_y - event.y }
+  Segment { from, to: from + Vector { x: event.width, y: event.height } }
+}
+
+var corners_at_press = Segment { from: Vector {}, to: Vector {} }
+
 fn take_press(event: PointerEvent) {
   first_half = clicks.first_half(event)
 
   // The rest of a double click was meant for the dialog that its first half closed.
   if first_half is some(click) and not click.was_on_plate { return }
+  if not hand.is_pressing { @corners_at_press = corners_of(event) }
   hand.press(event.id, place_of(event), is_repeat: first_half is not none)
+}
+
+// If the plate has been scrolled or resized under a press, that's no longer where it was aimed.
+fn take_release(event: PointerEvent) {
+  (before, now) = (@corners_at_press, corners_of(event))
+  has_moved = max(before.from.distance_to(now.from), before.to.distance_to(now.to)) > 1.0
+  if has_moved { hand.cancel(event.id) } else { hand.release(event.id, place_of(event)) }
 }
 
 fn take_key(event: KeyEvent) {
@@ -47,7 +63,7 @@ pub view Plate() {
       on.mount={await animate(element, () => showing.scene)}
       on.pointerdown={if event.button == 0 { take_press(event) }}
       on.pointermove={hand.move_to(event.id, place_of(event))}
-      on.pointerup={hand.release(event.id, place_of(event))}
+      on.pointerup={take_release(event)}
       on.pointercancel={hand.cancel(event.id)}
       on.pointerleave={hand.cancel(event.id)}
       on.keydown={take_key(event)}
