@@ -1,42 +1,41 @@
 // Two fingers are for the browser, and one is for the tool. A page test can't read the zoom, so
 // test/zoom.mjs sees to that.
 import test_tabs { BrowserTab, css, wait }
-import ../player { open_on_phone, pixels, tap_marks, text_of }
+import ../player { open_on_phone, pixels, tap_at, tap_marks, text_of }
 
 with test_tabs
 
-// A finger's place is in the grid's units, and may be off the plate.
+// `x` and `y` are pixels from the page's top left corner.
 type Finger { number: Int, x: F64, y: F64 }
 
-fn Finger.on_page(self, tab: BrowserTab) -> (F64, F64) {
-  (page, plate) = (tab.bounding_box(css("html")), tab.bounding_box(css("canvas")))
-  (plate.x - page.x + pixels(tab, @x), plate.y - page.y + pixels(tab, @y))
+// The place is in the grid's units, and may be off the plate.
+fn Finger.new(tab: BrowserTab, number: Int, place: (F64, F64)) -> Finger {
+  plate = tab.bounding_box(css("canvas"))
+  Finger { number, x: plate.x + pixels(tab, place.0), y: plate.y + pixels(tab, place.1) }
 }
 
-fn Finger.land(self, tab: BrowserTab) {
-  (x, y) = @on_page(tab)
-  tab.finger_down(css("html"), x, y, finger: @number)
-}
+fn Finger.land(self, tab: BrowserTab) { tab.finger_down(css("html"), @x, @y, finger: @number) }
 
 fn Finger.slide(self, tab: BrowserTab, across: F64, down: F64) {
-  (x, y) = @on_page(tab)
-  tab.finger_move(css("html"), x + across, y + down, finger: @number)
+  tab.finger_move(css("html"), @x + across, @y + down, finger: @number)
 }
 
 fn Finger.lift(self, tab: BrowserTab) { tab.finger_up(finger: @number) }
 
-fn pinch(tab: BrowserTab, upper: Finger, lower: Finger, lifts_upper_first: Bool) {
+// Only one finger slides, since the zoom may put the other's goal off the screen. The script moves
+// both.
+fn pinch(tab: BrowserTab, first: (F64, F64), second: (F64, F64), lifts_upper_first: Bool) {
+  (upper, lower) = (Finger(tab, 1, first), Finger(tab, 2, second))
   upper.land(tab)
   lower.land(tab)
   upper.slide(tab, -70.0, -70.0)
-  lower.slide(tab, 70.0, 70.0)
   for finger in if lifts_upper_first { [upper, lower] } else { [lower, upper] } { finger.lift(tab) }
 }
 
-const on_d4 = Finger { number: 1, x: 3.5, y: 3.5 }
-const on_e5 = Finger { number: 2, x: 4.5, y: 4.5 }
-const above_plate = Finger { number: 1, x: 3.5, y: -1.8 }
-const below_plate = Finger { number: 2, x: 4.5, y: 11.8 }
+const on_d4 = (3.5, 3.5)
+const on_e5 = (4.5, 4.5)
+const above_plate = (3.5, -1.8)
+const below_plate = (4.5, 10.0)
 
 test "a pinch costs no peephole, even if one finger is off the plate" {
   set_time_limit(120s)
@@ -51,7 +50,7 @@ test "a pinch that begins on a mark leaves it there" {
   tab = open_on_phone("/?plate=26", 390, 664)
   tap_marks(tab, "D9")
   wait(1s)
-  pinch(tab, Finger { number: 1, x: 3.0, y: 8.0 }, Finger { number: 2, x: 4.5, y: 8.5 }, true)
+  pinch(tab, (3.0, 8.0), (4.5, 8.5), true)
   expect text_of(tab, "#on-plate").ends_with("Marked: D9.")
 }
 
@@ -59,14 +58,69 @@ test "two fingers at rest cost nothing, and then one finger still aims and doesn
   set_time_limit(120s)
   tab = open_on_phone("/?plate=26", 390, 664)
   before = tab.bounding_box(css("canvas"))
-  for finger in [on_d4, on_e5] { finger.land(tab) }
-  for finger in [on_d4, on_e5] { finger.lift(tab) }
+  fingers = [Finger(tab, 1, on_d4), Finger(tab, 2, on_e5)]
+  for finger in fingers { finger.land(tab) }
+  for finger in fingers { finger.lift(tab) }
   expect text_of(tab, "#peepholes-left") == "4"
   wait(1s)
-  finger = Finger { number: 1, x: 4.5, y: 7.5 }
+  finger = Finger(tab, 1, (4.5, 7.5))
   finger.land(tab)
   finger.slide(tab, 0.0, pixels(tab, 3.5) - pixels(tab, 7.5))
   finger.lift(tab)
   expect tab.bounding_box(css("canvas")) == before and text_of(tab, "#peepholes-left") == "3"
   expect text_of(tab, "#on-plate").ends_with("Square E4 to F5 shows a wall. Ringed: G2 and I8.")
+}
+
+type Touch = land(Finger) | slide(Finger) | lift(Finger)
+
+// Every order in which two fingers can overlap, with the one on the plate sliding at each point of
+// its stay. In the last, it lands only after the other has been joined by a third, and left by it.
+fn overlaps(own: Finger, other: Finger, third: Finger) -> List<List<Touch>> {
+  var gestures = List<List<Touch>>()
+  for landings in [[own, other], [other, own]] {
+    for liftings in [[own, other], [other, own]] {
+      still = landings.map(it => Touch.land(it)) + liftings.map(it => Touch.lift(it))
+      gestures.push(still)
+      for at in 1..still.size {
+        if still[..at].has(:land(own)) and still[at..].has(:lift(own)) {
+          gestures.push(still[..at] + [Touch.slide(own)] + still[at..])
+        }
+      }
+    }
+  }
+
+  gestures.push([:land(third), :land(other), :lift(third), :land(own), :lift(other), :lift(own)])
+  gestures
+}
+
+// The fork rings C7 and H4. The other finger is on the plate, or on a tool's button.
+test "fingers that overlap change nothing, with any tool and in any order, and one alone does" {
+  set_time_limit(120s)
+  (tool, x, y) = each(("scratch", 5.5, 1.5), ("mark", 6.0, 6.0), ("fork", 2.66, 3.94))
+  tab = open_on_phone("/", 390, 664)
+  tap_marks(tab, "G7")
+  tab.tap(css("#tool-fork"))
+  tap_at(tab, pixels(tab, 2.66), pixels(tab, 3.94), true)
+  tab.tap(css("#tool-{tool}"))
+  before = text_of(tab, "#peepholes-left, #on-plate")
+  (own, third) = (Finger(tab, 1, (x, y)), Finger(tab, 3, (7.5, 0.5)))
+  for other in [on_e5, below_plate].map(place => Finger(tab, 2, place)) {
+    for gesture in overlaps(own, other, third) {
+      wait(600ms)
+      for touch in gesture {
+        match touch {
+          :land(finger) => finger.land(tab)
+          :slide(finger) => finger.slide(tab, 32.0, 0.0)
+          :lift(finger) => finger.lift(tab)
+        }
+      }
+
+      expect text_of(tab, "#peepholes-left, #on-plate") == before
+    }
+  }
+
+  wait(600ms)
+  own.land(tab)
+  own.lift(tab)
+  expect text_of(tab, "#peepholes-left, #on-plate") != before
 }
