@@ -128,7 +128,7 @@ test "a second press lifts a mark, and there's none beyond the last" {
     == [true, false, true, false]
 }
 
-test "a touch that's canceled, or a second finger, scratches nothing" {
+test "a touch that's canceled, or joined by a second finger, scratches nothing" {
   tab = open_game()
   canvas = css("canvas")
   tab.finger_down(canvas, pixels(tab, 5.5), pixels(tab, 1.5))
@@ -140,7 +140,8 @@ test "a touch that's canceled, or a second finger, scratches nothing" {
   expect text_of(tab, "#peepholes-left") == "3"
   tab.finger_up()
   wait(1s)
-  expect look_at(tab, 5.5, 1.5) == :glass and look_at(tab, 7.5, 1.5) == :paint
+  expect text_of(tab, "#peepholes-left") == "3"
+  expect look_at(tab, 5.5, 1.5) == :paint and look_at(tab, 7.5, 1.5) == :paint
 }
 
 test "a right click scratches nothing" {

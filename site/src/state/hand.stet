@@ -33,7 +33,7 @@ pub live cursor: Vector? = if @is_using_keys { settled(@key_place, @cursor_tool)
 // Once the paint is gone, the cursor goes from point to point, since that's where the pins are.
 pub live cursor_tool: Tool = if session.game.is_wiped { :mark } else { @tool }
 
-// The pointer that's down, and its stroke so far. Any other finger is ignored until it's lifted.
+// The pointer that's down, and its stroke so far. Any other is ignored until it's lifted.
 data Grip { pointer: Int, stroke: Stroke }
 var grip: Grip? = none
 

@@ -13,7 +13,7 @@ canvas {
   border-radius: 12px;
   background: #d8e6df;
   cursor: crosshair;
-  touch-action: none;
+  touch-action: pinch-zoom;
   user-select: none;
   -webkit-tap-highlight-color: transparent;
 }

@@ -37,6 +37,17 @@ fn take_release(event: PointerEvent) {
   if has_moved { hand.cancel(event.id) } else { hand.release(event.id, place_of(event)) }
 }
 
+// Two fingers are a pinch, wherever they are, so neither makes a stroke. Each finger's touchstart
+// comes just after its pointerdown, so this also drops a stroke that the second has begun.
+task hear_fingers {
+  document.on_touchstart(event => if event.touches.size > 1 { hand.let_go() })
+}
+
+// A finger can't hover, so one that makes no stroke aims nothing.
+fn take_motion(event: PointerEvent) {
+  if hand.is_pressing or not event.touch { hand.move_to(event.id, place_of(event)) }
+}
+
 fn take_key(event: KeyEvent) {
   if event.alt or event.ctrl or event.meta { return }
   match event.key {
@@ -62,7 +73,7 @@ pub view Plate() {
       aria-describedby="on-plate"
       on.mount={await animate(element, () => showing.scene)}
       on.pointerdown={if event.button == 0 { take_press(event) }}
-      on.pointermove={hand.move_to(event.id, place_of(event))}
+      on.pointermove={take_motion(event)}
       on.pointerup={take_release(event)}
       on.pointercancel={hand.cancel(event.id)}
       on.pointerleave={hand.cancel(event.id)}
