@@ -84,6 +84,12 @@ class Tab {
     }
   }
 
+  // The plate as it shows on the screen, as a PNG file in base 64.
+  async picture() {
+    const { x, y, width, height } = await this.box("canvas");
+    return (await this.send("Page.captureScreenshot", { clip: { x, y, width, height, scale: 1 } })).data;
+  }
+
   nextFrame() { return this.read("new Promise((it) => requestAnimationFrame(() => setTimeout(it)))"); }
 
   box(selector) { return this.read(`document.querySelector('${selector}').getBoundingClientRect().toJSON()`); }
