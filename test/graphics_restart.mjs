@@ -53,3 +53,44 @@ await play({ plate: 1 }, async (tab) => {
   await restartGraphics(tab);
   await assertShows(tab, wiped, "plate 1 with its paint gone");
 });
+
+// However often it happens, and even if the page has no frames meanwhile. This plate has no head
+// start, so its glass is out of use until the peephole is scratched.
+await play({ plate: 76 }, async (tab) => {
+  await tab.mark("B4");
+  const painted = await stillPicture(tab);
+  await restartGraphics(tab);
+  await assertShows(tab, painted, "plate 76");
+
+  await tab.read(`
+    frame = requestAnimationFrame, missed = [];
+    requestAnimationFrame = (callback) => missed.push(callback)`);
+  await restartGraphics(tab);
+  await tab.read("requestAnimationFrame = frame; missed.forEach((callback) => frame(callback))");
+  await assertShows(tab, painted, "plate 76, after a restart that it slept through");
+
+  await tab.click("#tool-scratch");
+  await tab.clickAt(await tab.spot(4.5, 4.5));
+  const scratched = await stillPicture(tab);
+  await tab.send("Page.reload");
+  await tab.until(`!window.missed && document.querySelector("canvas")`);
+  await assertShows(tab, scratched, "it did before the reload");
+});
+
+// Each canvas is lost in its own time, so any one that the page draws on may be the last.
+await play({ plate: 26 }, async (tab) => {
+  await tab.read(`
+    pens = new Set(), draw = CanvasRenderingContext2D.prototype.drawImage;
+    CanvasRenderingContext2D.prototype.drawImage = function (source, ...place) {
+      pens.add(this).add(source.getContext("2d"));
+      draw.call(this, source, ...place);
+    }`);
+
+  const before = await stillPicture(tab);
+  const count = await tab.read("pens.size");
+  assert(count > 0);
+  for (let index = 0; index < count; index++) {
+    await tab.read(`[...pens][${index}].reset(); pens.clear()`);
+    await assertShows(tab, before, `it did before canvas ${index} was lost`);
+  }
+});

@@ -14,6 +14,7 @@ pub fn fit_to_plate(pen: Pen) {
   pen.line_join = :round
 }
 
+pub fn clear_plate(pen: Pen) { pen.clear_rect(-margin, -margin, plate_width, plate_width) }
 pub fn cover_plate(pen: Pen) { pen.fill_rect(-margin, -margin, plate_width, plate_width) }
 
 pub fn trace_line(pen: Pen, segment: Segment) {

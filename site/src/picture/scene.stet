@@ -13,7 +13,7 @@ import ./holes { Hole, draw_holes }
 import ./marks { draw_cursor, draw_mark, draw_preview, draw_sketch }
 import ./motion { Motion }
 import ./overlay { draw_look_alike }
-import ./pen { Pen, fit_to_plate }
+import ./pen { Pen, clear_plate, fit_to_plate }
 import ./reveal { Bare, blade_at, clip_behind, draw_bare, draw_squeegee }
 import ./surfaces { Surfaces, lay }
 import ./target { draw_target }
@@ -59,6 +59,9 @@ pub fn animate(canvas: HTMLCanvasElement, current_scene: fn() -> Scene) {
 }
 
 fn draw(pen: Pen, scene: Scene, motion: Motion, surfaces: Surfaces) {
+  // Nothing is left from an earlier frame, even if a surface is blank and hides none of it.
+  claim before lay(_, _) { clear_plate called }
+
   fit_to_plate(pen)
   if motion.wipe_progress() < 1.0 { draw_painted(pen, scene, motion, surfaces) }
   if scene.bare is some(bare) { draw_wiped(pen, bare, scene.marks, motion, surfaces) }
