@@ -47,6 +47,8 @@ pub fn animate(canvas: HTMLCanvasElement, current_scene: fn() -> Scene) {
       surfaces = Surfaces(pixels)
     }
 
+    if surfaces.are_lost() { surfaces = Surfaces(pixels) }
+
     scene = current_scene()
     if scene.number != number { motion = Motion(is_wiped: scene.bare is not none) }
     number = scene.number
@@ -63,6 +65,7 @@ fn draw(pen: Pen, scene: Scene, motion: Motion, surfaces: Surfaces) {
   claim before lay(_, _) { clear_plate called }
 
   fit_to_plate(pen)
+  clear_plate(pen)
   if motion.wipe_progress() < 1.0 { draw_painted(pen, scene, motion, surfaces) }
   if scene.bare is some(bare) { draw_wiped(pen, bare, scene.marks, motion, surfaces) }
   if scene.cursor is some(place) { draw_cursor(pen, place) }

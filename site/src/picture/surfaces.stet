@@ -1,5 +1,5 @@
 // The two faces of the plate: the paint, and the dark glass under it. Neither changes, so each is
-// drawn once on a canvas of its own, and copied from there in every frame.
+// drawn ahead on a canvas of its own, and copied from there in every frame.
 import browser
 import random
 import ../rules/geometry { Segment, Vector }
@@ -10,6 +10,12 @@ pub data Surfaces { paint: HTMLCanvasElement, glass: HTMLCanvasElement }
 
 pub fn Surfaces.new(pixels: Int) -> Surfaces {
   Surfaces { paint: surface(pixels, draw_paint), glass: surface(pixels, draw_glass) }
+}
+
+// A restart of the browser's graphics blanks every canvas, each in its own time. It also resets the
+// pen, so a surface is lost if its pen is no longer fitted to the plate.
+pub fn Surfaces.are_lost(self) -> Bool {
+  [@paint, @glass].any(it => it.get_context("2d") is some(pen) and pen.get_transform().is_identity)
 }
 
 pub fn lay(pen: Pen, surface: HTMLCanvasElement) {
