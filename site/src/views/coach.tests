@@ -76,3 +76,14 @@ test "each plate gets a check of its own, and so does a page that's reloaded" {
   tab.reload()
   expect checked_headline(tab) == "It fits, but so do many others"
 }
+
+test "the advice on tied marks is the same after one is lifted and put back" {
+  set_time_limit(120s)
+  tab = open_game("/?plate=52")
+  mark(tab, named("F4 H9 E1 C4 B9"))
+  wait_for_check()
+  before = tab.screen()
+  mark(tab, named("F4 F4"))
+  wait_for_check()
+  expect text_of(tab, "#marks-left") == "0" and tab.screen() == before
+}
