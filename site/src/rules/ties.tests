@@ -1,11 +1,9 @@
 // Marks on which two films tie for shortest, in every order in which they can be put down.
 import ./coach { advise }
 import ./doubt { doubt_about }
-import ./game { Game }
-import ./grid { Point }
-import ./look_alike { LookAlike }
+import ./grid { Line, are_distinct }
 import ./others { Answers, others_of, played, points, searched }
-import ./sketch { length_text, sketch_of }
+import ./sketch { length_text }
 import ./suggestion { suggestion_for }
 
 fn orders(marks: [Point]) -> List<List<Point>> {
@@ -42,4 +40,31 @@ test "the corners of a square get the same film in all 24 orders" {
   film = sketch_of(marked(game, marks)) else panic("every pin has a mark")
   expect length_text(film.length()) == "10.93"
   for order in orders(marks) { expect sketch_of(marked(game, order)) == film }
+}
+
+// Marks that are their own mirror image often have two shortest films.
+fn mirrored(first: Point, second: Point, on_axis: Line, is_slanting: Bool) -> List<Point> {
+  images = [first, second].map(point => if is_slanting {
+    Point { x: point.y, y: point.x }
+  } else {
+    Point { x: 8 - point.x, y: point.y }
+  })
+
+  [first, second, Point { x: if is_slanting { on_axis } else { 4 }, y: on_axis }] + images
+}
+
+test "marks that are symmetric get the same answers, whichever is put down first" (
+  first: Point,
+  second: Point,
+  on_axis: Line,
+  is_slanting: Bool,
+) {
+  set_time_limit(120s)
+  (game, marks) = (played(52, "", ""), mirrored(first, second, on_axis, is_slanting))
+  if not are_distinct(marks) { return }
+  answers = searched(played(31, "", ""))
+  for start in 1..5 {
+    order = (marks[start..] + marks[..start]).reversed()
+    expect_same_answers(marked(game, marks), marked(game, order), answers)
+  }
 }
