@@ -2,7 +2,7 @@ import ./grid { Point, all_points, all_squares }
 import ./others { played, searched }
 import ./plates { Plate, deal }
 
-// The order of the marks changes how the film's length is rounded.
+// The hidden film is worked out from the pins in another order, so it's rounded differently.
 test "on every plate, the right marks aren't doubted, whichever is put down first" {
   set_time_limit(120s)
   plate = deal(each(1..=100))

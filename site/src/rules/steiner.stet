@@ -4,7 +4,7 @@
 // from the tip of an equilateral triangle on AB. So that tip can stand in for both points. Folding
 // pairs into tips leaves one straight line, and unfolding them again places each junction exactly.
 import ./film { Film }
-import ./geometry { Segment, Vector }
+import ./geometry { Segment, Vector, hair }
 
 // A wall that's shorter than this has shrunk to nothing. The film without it is listed anyway.
 const vanishing = 1e-9
@@ -29,8 +29,21 @@ pub fn all_films(pins: [Vector]) -> List<Film> {
   films_from(root, pins[1..])
 }
 
+// If films tie, it's the one whose walls come first by their middles, from left to right and then
+// downward. The pins are sorted, so that their order can't even change the rounding.
 pub fn shortest_film(pins: [Vector]) -> Film {
-  all_films(pins).min_by(film => film.length()) else Film {}
+  films = all_films(left_to_right(pins))
+  least = films.map(film => film.length()).min() else return Film {}
+  tied = films.filter(film => film.length() - least < vanishing)
+  tied.min_by(film => film.walls.map(rounded_middle).sorted()) else Film {}
+}
+
+pub fn left_to_right(pins: [Vector]) -> List<Vector> { pins.sorted_by(pin => (pin.x, pin.y)) }
+
+// Two middles that are in line mustn't be told apart by a last digit.
+fn rounded_middle(wall: Segment) -> (F64, F64) {
+  middle = (wall.from + wall.to) / 2.0
+  ((middle.x / hair).round(), (middle.y / hair).round())
 }
 
 // One of the root's walls leads to the first of the other pins, and to any share of the rest. What

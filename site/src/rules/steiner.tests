@@ -34,6 +34,27 @@ test "a square has two shortest films, and each is listed once" {
   expect lengths.all(length => length > 4.0 * (1.0 + root_3) - 1e-9)
 }
 
+// The film whose middle wall is level has the walls whose middles are farthest left.
+test "a square's film has its middle wall level, wherever the square is and whatever its size" {
+  (left, top, side) = (each(0..=3), each(0..=3), each(1..=5))
+  corners = [(left, top), (left + side, top), (left, top + side), (left + side, top + side)]
+  [first, second] = shortest_film(spots(corners)).junctions else panic("there should be two")
+  expect first.y.is_near(second.y, 1e-9)
+}
+
+// The last pin is as far from either end of the chain.
+test "of two tied films, the one with the wall that's farther left is taken" {
+  film = shortest_film(spots([(2, 0), (1, 0), (0, 1), (0, 2), (8, 8)]))
+  expect film.walls.any(wall => wall.other_end(Vector { x: 8.0, y: 8.0 }) == Vector { y: 2.0 })
+}
+
+// One end of the chain keeps its own wall, and the other gets a junction that leads to the last
+// pin.
+test "of two tied films whose own walls are as far left, the one whose wall is higher is taken" {
+  film = shortest_film(spots([(1, 7), (0, 5), (0, 3), (1, 1), (20, 4)]))
+  expect film.walls.any(wall => wall.other_end(Vector { x: 1.0, y: 1.0 }) == Vector { y: 3.0 })
+}
+
 test "all 125 trees on five pins that have no junction are listed" {
   films = all_films(spots([(0, 0), (5, 1), (8, 4), (4, 8), (1, 5)]))
   expect films.count(film => film.junctions.is_empty()) == 125
