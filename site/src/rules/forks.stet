@@ -1,5 +1,6 @@
 // A fork is a guess at a junction. It slides along a ruler, and its two arms show where the other
 // walls would have to run.
+import ./brief { gap }
 import ./geometry { Segment, Turn, Vector, hair }
 import ./grid { ray_to_edge }
 import ./rulers { Ruler }
@@ -28,6 +29,13 @@ const snap_reach = 0.22
 
 // A stroke along a ruler puts that ruler's one fork where it ends. A tap on a fork takes it off.
 pub fn forks_after(forks: [Fork], rulers: [Ruler], stroke: Stroke) -> List<Fork> {
+  // A drag that begins anywhere on a fork, and ends where it began, changes no fork.
+  claim if forks.any(fork => gap(fork.at, stroke.from) < 0.3)
+      and stroke.has_moved
+      and gap(stroke.from, stroke.to) < 0.1 {
+    identical(result, forks)
+  }
+
   held = forks.first_where(fork => fork.at.distance_to(stroke.from) < fork_reach)
   in_reach = rulers.filter(ruler => match held {
     some(fork) => fork.rides(ruler)

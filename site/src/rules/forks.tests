@@ -54,3 +54,26 @@ test "a fork stays on its ruler, with arms of some length, however far it's drag
   [fork] = forks_after([], rulers, stroke) else panic("no fork")
   expect fork.rides(rulers[1]) and fork.arms().all(arm => arm.length() > 0.0)
 }
+
+// The grip is anywhere on the fork's disc, and the slide is up to two steps each way.
+test "a fork slides as far as the pointer does, wherever it's held" (grip: (i8, i8), slide: i8) {
+  rulers = rulers_through([upper_wall])
+  [fork] = forks_after([], rulers, tap(2.66, 3.94)) else panic("no fork")
+  from = fork.at + Vector { x: F64(grip.0), y: F64(grip.1) } * (0.21 / 128.0)
+  shift = fork.heading * (F64(slide) / 64.0)
+  var stroke = Stroke { from, to: from }
+  for place in [from + Vector { x: 3.0 }, from + shift] { stroke.go_to(place) }
+  [slid] = forks_after([fork], rulers, stroke) else panic("no fork")
+  expected = if shift.length() < 0.1 { fork.at } else { fork.at + shift }
+  expect slid.at.distance_to(expected) < 1e-9
+}
+
+test "a fork that's held near its edge still snaps to a crossing, and comes off at a tap" {
+  rulers = rulers_through([upper_wall, right_wall])
+  [fork] = forks_after([], rulers, tap(5.5, 7.07)) else panic("no fork")
+  (grip, junction) = (fork.heading * each(-0.29, 0.29), deal(1).layout.film.junctions[0])
+  stroke = Stroke { from: fork.at + grip, to: junction + grip + fork.heading * 0.15 }
+  [slid] = forks_after([fork], rulers, stroke) else panic("no fork")
+  expect slid.at.distance_to(junction) < 1e-9
+  expect forks_after([fork], rulers, tap(stroke.from.x, stroke.from.y)).is_empty()
+}
