@@ -27,7 +27,8 @@ const fork_reach = 0.3
 const ruler_reach = 0.5
 const snap_reach = 0.22
 
-// A stroke along a ruler puts that ruler's one fork where it ends. A tap on a fork takes it off.
+// A stroke along a ruler puts that ruler's one fork where it ends. One that begins on a fork
+// slides it as far as the pointer goes, and a tap takes it off.
 pub fn forks_after(forks: [Fork], rulers: [Ruler], stroke: Stroke) -> List<Fork> {
   // A drag that begins anywhere on a fork, and ends where it began, changes no fork.
   claim if forks.any(fork => gap(fork.at, stroke.from) < 0.3)
@@ -44,9 +45,13 @@ pub fn forks_after(forks: [Fork], rulers: [Ruler], stroke: Stroke) -> List<Fork>
 
   ruler = in_reach.min_by(it => it.span.distance_to(stroke.from)) else return forks
   others = forks.filter(fork => not fork.rides(ruler))
-  if held is not none and stroke.is_tap() { return others }
+  if held is not none and stroke.is_at_start() {
+    return if stroke.is_tap() { others } else { forks }
+  }
+
+  place = if held is some(fork) { fork.at + (stroke.to - stroke.from) } else { stroke.to }
   lines = rulers.map(it => it.span) + others.flat_map(fork => fork.arms())
-  others + [fork_on(ruler, stroke.to, lines)]
+  others + [fork_on(ruler, place, lines)]
 }
 
 fn fork_on(ruler: Ruler, place: Vector, lines: [Segment]) -> Fork {

@@ -14,7 +14,8 @@ pub data Stroke {
   has_left_point: Bool = false,
 }
 
-pub fn Stroke.is_tap(self) -> Bool { not @has_moved and @from.distance_to(@to) < 0.1 }
+pub fn Stroke.is_at_start(self) -> Bool { @from.distance_to(@to) < 0.1 }
+pub fn Stroke.is_tap(self) -> Bool { not @has_moved and @is_at_start() }
 
 pub fn Stroke.go_to(edit self, place: Vector) {
   @to = place
