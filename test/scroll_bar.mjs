@@ -5,6 +5,7 @@ import { play } from "./support/chromium.mjs";
 
 const hasScrollBar = "document.documentElement.clientWidth < innerWidth";
 const overflows = "document.documentElement.scrollHeight > innerHeight";
+const overflowsSideways = "document.body.scrollWidth > document.documentElement.clientWidth";
 
 await play({ plate: 26, width: 1366, height: 650 }, async (tab) => {
   const before = await tab.box("canvas");
@@ -33,7 +34,7 @@ for (const [width, height] of [[1366, 650], [1280, 500], [900, 640], [400, 760],
       assert.deepEqual(await tab.box("canvas"), before, `at ${width} by ${height}, after ${step}`);
     }
 
-    assert(await tab.read("document.documentElement.scrollWidth <= document.documentElement.clientWidth"));
+    assert(!await tab.read(overflowsSideways));
   });
 }
 
@@ -41,7 +42,8 @@ for (const [width, height] of [[1366, 650], [1280, 500], [900, 640], [400, 760],
 await play({ plate: 26, width: 1366, height: 650 }, async (tab) => {
   await tab.mark("B4 D9 G2 I8");
   await tab.until(`document.querySelector("#show-another")`);
-  await tab.read(`addEventListener("scroll", (it) => it.stopImmediatePropagation(), true); scrollTo(0, 999)`);
+  await tab.read(`addEventListener("scroll", (it) => it.stopImmediatePropagation(), true)`);
+  await tab.read("scrollTo(0, 999)");
   const before = await tab.box("canvas");
   await tab.clickAt(await tab.spot(8, 7));
   await tab.until(`!document.querySelector("#show-another")`);

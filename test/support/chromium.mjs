@@ -32,7 +32,7 @@ function connect(browser) {
   });
 
   return (method, params = {}, sessionId) => new Promise((resolve, reject) => {
-    waiting.set(++count, ({ result, error }) => error ? reject(Error(error.message)) : resolve(result));
+    waiting.set(++count, (it) => it.error ? reject(Error(it.error.message)) : resolve(it.result));
     browser.stdio[3].write(JSON.stringify({ id: count, method, params, sessionId }) + "\0");
   });
 }
@@ -56,7 +56,8 @@ export async function play({ plate, width = 1280, height = 800, isPhone = false 
     const screen = { width, height, mobile: isPhone, deviceScaleFactor: 1 };
     await tab.send("Emulation.setDeviceMetricsOverride", screen);
     await tab.send("Emulation.setTouchEmulationEnabled", { enabled: isPhone });
-    await tab.send("Page.navigate", { url: `http://127.0.0.1:${server.address().port}/?plate=${plate}` });
+    const url = `http://127.0.0.1:${server.address().port}/?plate=${plate}`;
+    await tab.send("Page.navigate", { url });
     await tab.until(`document.querySelector("canvas")`);
     await Promise.race([steps(tab), exited.then(() => Promise.reject(Error("Chromium has gone")))]);
   } finally {
@@ -71,7 +72,8 @@ class Tab {
   constructor(send) { this.send = send; }
 
   async read(expression) {
-    const answer = await this.send("Runtime.evaluate", { expression, returnByValue: true, awaitPromise: true });
+    const request = { expression, returnByValue: true, awaitPromise: true };
+    const answer = await this.send("Runtime.evaluate", request);
     if (answer.exceptionDetails) throw Error(`${expression}: ${answer.result.description}`);
     return answer.result.value;
   }
@@ -87,12 +89,17 @@ class Tab {
   // The plate as it shows on the screen, as a PNG file in base 64.
   async picture() {
     const { x, y, width, height } = await this.box("canvas");
-    return (await this.send("Page.captureScreenshot", { clip: { x, y, width, height, scale: 1 } })).data;
+    const clip = { x, y, width, height, scale: 1 };
+    return (await this.send("Page.captureScreenshot", { clip })).data;
   }
 
-  nextFrame() { return this.read("new Promise((it) => requestAnimationFrame(() => setTimeout(it)))"); }
+  nextFrame() {
+    return this.read("new Promise((it) => requestAnimationFrame(() => setTimeout(it)))");
+  }
 
-  box(selector) { return this.read(`document.querySelector('${selector}').getBoundingClientRect().toJSON()`); }
+  box(selector) {
+    return this.read(`document.querySelector('${selector}').getBoundingClientRect().toJSON()`);
+  }
 
   // The grid is 8 steps wide, and has a margin of 0.8 on each side.
   async spot(x, y) {
