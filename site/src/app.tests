@@ -1,9 +1,10 @@
-// Plate 1 has pins at (0, 1), (7, 3) and (2, 6), and its junction is at (2.663, 3.937). Its head
-// start is the square whose center is (1.5, 2.5).
+// The puzzle's first steps, on plate 1. Its junction is at (2.663, 3.937), and its head start is
+// the square whose center is (1.5, 2.5).
 import math { tau }
 import test_tabs { css, wait }
-import ./player {
-  color, drag, first_pins, look_at, mark, open_game, pixels, point, press, shows_near, text_of,
+import ./helpers/games { first_pins }
+import ./helpers/player {
+  color, drag, look_at, mark, named, open_game, pixels, point, press, shows_near, text_of,
   wait_for_check,
 }
 
@@ -93,7 +94,7 @@ test "hovering over a square, or holding it, shows nothing of what's under it" {
 
 test "a full set of marks shows its own film's length beside the hidden one" {
   tab = open_game()
-  mark(tab, [(0.0, 8.0), (3.0, 8.0)])
+  mark(tab, "A9 D9")
   expect text_of(tab, "#sketch-length, #comparison, #marks-left") == "–|Mark all 3 pins|1"
   press(tab, 8.0, 8.0)
   expect text_of(tab, "#sketch-length, #comparison, #marks-left") == "8.00|2.57 too short|0"
@@ -109,7 +110,7 @@ test "a full set of marks shows its own film's length beside the hidden one" {
 
 test "the length follows a mark while it's dragged, and goes back if it's dropped outside" {
   tab = open_game()
-  mark(tab, [(0.0, 1.0), (7.0, 3.0), (2.0, 7.0)])
+  mark(tab, "A2 H4 C8")
   before = text_of(tab, "#sketch-length")
   point(tab, 2.0, 7.0)
   tab.pointer_down()
@@ -122,7 +123,7 @@ test "the length follows a mark while it's dragged, and goes back if it's droppe
 
 test "a second press lifts a mark, and there's none beyond the last" {
   tab = open_game()
-  mark(tab, [(1.0, 7.0), (2.0, 7.0), (3.0, 7.0), (4.0, 7.0), (2.0, 7.0)])
+  mark(tab, "B8 C8 D8 E8 C8")
   wait(1s)
   expect [1.05, 2.05, 3.05, 4.05].map(x => shows_near(tab, x, 7.0, :mark))
     == [true, false, true, false]
@@ -201,11 +202,11 @@ test "doing as the advice says wins the first plate, and a slip is explained" {
   expect text_of(tab, ".coach h2, #peepholes-left") == "3|That one’s open already"
   press(tab, 2.5, 3.5)
   expect text_of(tab, ".coach h2") == "A junction"
-  for (x, y) in first_pins { press(tab, x, y) }
+  for (x, y) in named(first_pins) { press(tab, x, y) }
   wait_for_check()
   expect text_of(tab, ".coach h2") == "It all fits"
   expect text_of(tab, ".primary") == "Wipe the paint away" and tab.count(css(".same")) == 1
-  mark(tab, [(5.0, 5.0)])
+  mark(tab, "F6")
   expect text_of(tab, ".coach h2") == "No marks left"
   tab.click(css("#tool-fork"))
   expect text_of(tab, ".coach h2") == "Try a junction"
@@ -216,7 +217,7 @@ test "the page fits a phone, a tablet and a laptop, with the tools in view" {
   (width, height) = each((320, 640), (390, 750), (768, 1024), (800, 600), (1366, 650))
   tab = open_game()
   tab.resize(width, height)
-  mark(tab, [(0.0, 0.0), (8.0, 8.0), (8.0, 0.0)])
+  mark(tab, "A1 I9 I1")
   expect not tab.overflows_horizontally(css("html"))
   expect not tab.overflows_horizontally(css(".readouts"))
   (plate, tools) = (tab.bounding_box(css("canvas")), tab.bounding_box(css(".toolbox")))

@@ -1,6 +1,6 @@
 // A painted plate shows nothing of its pins, beyond its peepholes, its length and its counts.
 import test_tabs { BrowserTab, TestColor, css, wait }
-import ./player { mark, named, open_game, pixels, point, press, text_of, wait_for_check }
+import ./helpers/player { mark, named, open_game, pixels, point, press, text_of, wait_for_check }
 import ./rules/plates { deal }
 
 with test_tabs
@@ -117,9 +117,9 @@ test "two plates with the same evidence take the same marks alike, and ask alike
   )
   tabs = open_twins()
   for tab in tabs { press(tab, 7.5, 7.5) }
-  for place in named(marks) {
-    for tab in tabs { mark(tab, [place]) }
-    expect_alike(tabs, [place])
+  for name in marks.words() {
+    for tab in tabs { mark(tab, name) }
+    expect_alike(tabs, named(name))
   }
 
   expect_alike(tabs, named(twin_pins.join(" ")))
@@ -134,7 +134,7 @@ test "two plates with the same evidence take the same marks alike, and ask alike
 test "with nothing scratched, the pins of one twin have many look-alikes on both" {
   set_time_limit(120s)
   tab = open_game("/?plate={each(92, 94)}")
-  mark(tab, named(twin_pins[0]))
+  mark(tab, twin_pins[0])
   expect text_of(tab, ".coach h2") == "Checking for other answers"
   tab.click("Wipe the paint away")
   expect tab.is_visible(

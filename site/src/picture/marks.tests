@@ -1,7 +1,8 @@
 // Every mark reaches the canvas. Plate 60's pins are at B3, B8, F2, G9 and I6.
 import json
 import test_tabs { BrowserTab, css, wait }
-import ../player { color, look_at, mark, named, open_game, point, text_of }
+import ../helpers/games { points }
+import ../helpers/player { color, look_at, mark, named, open_game, point, text_of }
 import ../rules/grid { all_points, names_of, places }
 import ../rules/steiner { shortest_film }
 
@@ -21,7 +22,7 @@ fn drawn_marks(tab: BrowserTab, among: [Point]) -> Text {
 test "five marks are drawn where they were put, and there's no other" {
   set_time_limit(120s)
   tab = open_game("/?plate=60")
-  mark(tab, named("B3 B8 F2 G9 I6"))
+  mark(tab, "B3 B8 F2 G9 I6")
   point(tab, -0.6, 4.0)
   expect drawn_marks(tab, all_points()) == "B3, B8, F2, G9 and I6"
   expect text_of(tab, "#on-plate").ends_with("Marked: B3, B8, F2, G9 and I6.")
@@ -55,10 +56,10 @@ test "a mark is drawn on any point, however many there are and whichever tool is
 test "each of the seven walls that five marks would hold is drawn" {
   set_time_limit(120s)
   tab = open_game("/?plate=77")
-  marks = named("B3 B8 F2 G9 I6")
+  marks = "B3 B8 F2 G9 I6"
   mark(tab, marks)
   wait(300ms)
-  walls = shortest_film(marks.map(((x, y)) => Vector { x, y })).walls
+  walls = shortest_film(places(points(marks))).walls
   expect walls.size == 7
   for wall in walls {
     along = [0.0, 0.08, 0.16].map(more => wall.at(wall.length() / 2.0 + more))
@@ -69,7 +70,7 @@ test "each of the seven walls that five marks would hold is drawn" {
 test "after the wipe, five wrong marks still show, and five right ones each get a green ring" {
   set_time_limit(120s)
   is_right = each(false, true)
-  marks = named(if is_right { "B3 B8 F2 G9 I6" } else { "A1 A9 E4 I1 I9" })
+  marks = if is_right { "B3 B8 F2 G9 I6" } else { "A1 A9 E4 I1 I9" }
   tab = open_game("/?plate=60")
   mark(tab, marks)
   tab.click("Wipe the paint away")

@@ -1,6 +1,6 @@
 // The rules' own tests say what the peepholes give. These see that all of it reaches the canvas.
 import test_tabs { BrowserTab, css, wait }
-import ../player { color, look_at, open_game, point, press, shows_near }
+import ../helpers/player { color, look_at, open_game, point, press, shows_near }
 import ../rules/grid { all_points, all_squares, square_under }
 import ../rules/peephole { look }
 import ../rules/plates { deal }

@@ -1,6 +1,6 @@
 // The suggested square, as it shows on the canvas.
 import test_tabs { BrowserTab, css, wait }
-import ../player { look_at, point, press, text_of }
+import ../helpers/player { look_at, point, press, text_of }
 import ../rules/grid { Point, all_squares, names_of }
 import ../views/look_alikes { open_marked, outlined }
 

@@ -1,5 +1,5 @@
+import ../helpers/games { played, searched }
 import ./grid { Point, all_points, all_squares }
-import ./others { played, searched }
 import ./plates { Plate, deal }
 
 // The hidden film is worked out from the pins in another order, so it's rounded differently.

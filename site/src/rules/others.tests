@@ -1,18 +1,5 @@
-import ./grid { Square }
-import ./plates { PlateNumber, deal }
-
-pub fn points(names: Str) -> List<Point> {
-  names.words().list().map(name => Point { x: name[0] - 'A', y: name[1] - '1' })
-}
-
-// A square goes by its top left point.
-pub fn played(number: PlateNumber, squares: Str, marks: Str) -> Game {
-  Game(deal(number))
-    .after(points(squares).map(point => :scratch(Square { x: point.x, y: point.y })))
-    .after(points(marks).map(point => :mark(point)))
-}
-
-pub fn searched(game: Game) -> Answers { Answers(evidence_of(game)) }
+import ../helpers/games { first_pins, played, points, searched }
+import ./plates { PlateNumber }
 
 fn others_after(number: PlateNumber, squares: Str, marks: Str) -> Others {
   game = played(number, squares, marks)
@@ -22,7 +9,7 @@ fn others_after(number: PlateNumber, squares: Str, marks: Str) -> Others {
 fn few(sets: [Str]) -> Others { :few(sets.map(names => points(names))) }
 
 test "the first plate's head start leaves one answer, in whatever order it's marked" {
-  expect others_after(1, "", each("A2 C7 H4", "H4 A2 C7")) == :alone
+  expect others_after(1, "", each(first_pins, "H4 A2 C7")) == :alone
 }
 
 test "the real pins are listed like any other answer" {
@@ -61,8 +48,8 @@ test "nine look-alikes are listed, and ten are many" {
 
 test "nothing is known of marks that don't fit, or from a search of other evidence" {
   answers = searched(played(1, "", ""))
-  expect others_of(played(1, "", "A2 C7 H4"), none) == :unknown
+  expect others_of(played(1, "", first_pins), none) == :unknown
   expect others_of(played(1, "", each("A2 C7", "A2 D7 H4")), answers) == :unknown
-  expect others_of(played(1, "G7", "A2 C7 H4"), answers) == :unknown
+  expect others_of(played(1, "G7", first_pins), answers) == :unknown
   expect others_of(played(31, "", "A2 A7 G2 G6"), answers) == :unknown
 }

@@ -1,6 +1,7 @@
+import ../helpers/games { played, points, searched }
 import ./evidence { evidence_of }
 import ./layout { Layout }
-import ./others { others_of, played, points, searched }
+import ./others { others_of }
 import ./plates { Plate, deal }
 
 fn name_of(square: Square?) -> Text {

@@ -1,8 +1,9 @@
 // Marks on which two films tie for shortest, in every order in which they can be put down.
+import ../helpers/games { played, points, searched }
 import ./coach { advise }
 import ./doubt { doubt_about }
 import ./grid { Line, are_distinct }
-import ./others { Answers, others_of, played, points, searched }
+import ./others { Answers, others_of }
 import ./sketch { length_text }
 import ./suggestion { suggestion_for }
 

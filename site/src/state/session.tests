@@ -1,6 +1,7 @@
 import test_tabs { css, open_blank_tab, wait }
-import ../player {
-  first_pins, look_at, mark, open_game, point, press, stars, text_of, wait_for_check, wipe,
+import ../helpers/games { first_pins }
+import ../helpers/player {
+  look_at, mark, open_game, point, press, stars, text_of, wait_for_check, wipe,
 }
 
 with test_tabs
@@ -39,7 +40,7 @@ test "a link opens its plate, which can be won" {
   tab = open_game("/?plate=26")
   expect text_of(tab, ".current strong, .current small, #peepholes-left, #marks-left")
     == "Plate 26|Four pins|4|4"
-  mark(tab, [(6.0, 1.0), (1.0, 3.0), (3.0, 8.0), (8.0, 7.0)])
+  mark(tab, "G2 B4 D9 I8")
   expect text_of(tab, "#comparison") == "Same length"
   wipe(tab)
   tab.click("Wipe it")

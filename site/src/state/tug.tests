@@ -1,5 +1,6 @@
 import test_tabs { wait }
-import ../player { first_pins, look_at, mark, open_game, point, stars, text_of, wipe }
+import ../helpers/games { first_pins }
+import ../helpers/player { look_at, mark, open_game, point, stars, text_of, wipe }
 
 with test_tabs
 

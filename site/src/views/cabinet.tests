@@ -1,5 +1,6 @@
 import test_tabs { css, wait }
-import ../player { first_pins, look_at, mark, open_game, press, text_of, wipe }
+import ../helpers/games { first_pins }
+import ../helpers/player { look_at, mark, open_game, press, text_of, wipe }
 import ../rules/plates { Level, deal }
 
 with test_tabs

@@ -1,6 +1,7 @@
 // What the advice says of marks that fit.
 import test_tabs { BrowserTab, css, wait }
-import ../player { drag, mark, named, open_game, point, scratch, text_of, wait_for_check }
+import ../helpers/games { first_pins }
+import ../helpers/player { drag, mark, open_game, point, scratch, text_of, wait_for_check }
 
 with test_tabs
 
@@ -11,7 +12,7 @@ fn checked_headline(tab: BrowserTab) -> Text {
 
 test "it all fits only once the check has found nothing else" {
   tab = open_game()
-  mark(tab, named("A2 C7 H4"))
+  mark(tab, first_pins)
   expect text_of(tab, ".coach h2") == "Checking for other answers"
   expect checked_headline(tab) == "It all fits" and tab.has_text(css(".coach"), "Nothing else does")
 }
@@ -25,14 +26,14 @@ test "the look-alikes are counted up to nine, with advice to scratch or to guess
   )
   tab = open_game("/?plate=96")
   scratch(tab, squares)
-  mark(tab, named("A3 C9 F1 H7 I1"))
+  mark(tab, "A3 C9 F1 H7 I1")
   expect checked_headline(tab) == headline and tab.has_text(css(".coach"), advice)
 }
 
 test "marks that are nearly tied have the pins for a look-alike, even while they're only held" {
   set_time_limit(120s)
   tab = open_game("/?plate=59")
-  mark(tab, named("B5 D1 E8 I1 I5"))
+  mark(tab, "B5 D1 E8 I1 I5")
   expect checked_headline(tab) == "It all fits"
   drag(tab, (3.0, 0.0), (2.0, 0.0))
   point(tab, 4.0, 7.0)
@@ -46,7 +47,7 @@ test "marks that are nearly tied have the pins for a look-alike, even while they
 test "an answer for earlier peepholes is never shown, whether or not it had been found" {
   set_time_limit(120s)
   tab = open_game("/?plate=31")
-  mark(tab, named("A3 A7 G2 G7"))
+  mark(tab, "A3 A7 G2 G7")
   if each(false, true) {
     expect checked_headline(tab) == "It fits, but so do 6 others"
   }
@@ -66,9 +67,9 @@ test "an answer for earlier peepholes is never shown, whether or not it had been
 test "each plate gets a check of its own, and so does a page that's reloaded" {
   set_time_limit(120s)
   tab = open_game("/?plate=94")
-  mark(tab, named("B2 C9 D6 F1 H5"))
+  mark(tab, "B2 C9 D6 F1 H5")
   for _ in 0..2 { tab.click("Previous plate") }
-  mark(tab, named("B2 C9 D6 F1 H5"))
+  mark(tab, "B2 C9 D6 F1 H5")
   expect checked_headline(tab) == "It fits, but so do many others"
   for _ in 0..2 { tab.click("Next plate") }
   expect text_of(tab, ".coach h2") == "Checking for other answers"
@@ -80,10 +81,10 @@ test "each plate gets a check of its own, and so does a page that's reloaded" {
 test "the advice on tied marks is the same after one is lifted and put back" {
   set_time_limit(120s)
   tab = open_game("/?plate=52")
-  mark(tab, named("F4 H9 E1 C4 B9"))
+  mark(tab, "F4 H9 E1 C4 B9")
   wait_for_check()
   before = tab.screen()
-  mark(tab, named("F4 F4"))
+  mark(tab, "F4 F4")
   wait_for_check()
   expect text_of(tab, "#marks-left") == "0" and tab.screen() == before
 }

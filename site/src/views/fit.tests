@@ -1,6 +1,6 @@
 // What shows together on a phone, whichever way up it's held.
 import test_tabs { BrowserTab, css, wait }
-import ../player { open_on_phone, tap_marks, text_of, wait_for_check }
+import ../helpers/player { open_on_phone, tap_marks, text_of, wait_for_check }
 
 with test_tabs
 

@@ -1,7 +1,8 @@
 // Showing the look-alikes, and putting them away.
 import test_tabs { BrowserTab, css, wait }
-import ../player {
-  drag, look_at, mark, named, open_game, point, press, scratch, text_of, wait_for_check,
+import ../helpers/games { first_pins }
+import ../helpers/player {
+  drag, look_at, mark, open_game, point, press, scratch, text_of, wait_for_check,
 }
 import ../rules/grid { Point, all_points, all_squares, names_of }
 
@@ -12,7 +13,7 @@ const show = "Show another answer"
 pub fn open_marked(plate: Int, squares: Str, marks: Str) -> BrowserTab {
   tab = open_game("/?plate={plate}")
   if not squares.is_empty() { scratch(tab, squares) }
-  mark(tab, named(marks))
+  mark(tab, marks)
   wait_for_check()
   tab
 }
@@ -46,10 +47,10 @@ fn drawn_pins(tab: BrowserTab) -> Text {
 
 test "there's no button while the check runs, or with no look-alike, or with many" {
   set_time_limit(120s)
-  expect not open_marked(1, "", "A2 C7 H4").is_visible(show)
+  expect not open_marked(1, "", first_pins).is_visible(show)
   expect not open_marked(96, "C1 C6 D8 G5 H5", "A3 C9 F1 H7 I1").is_visible(show)
   tab = open_game("/?plate=31")
-  mark(tab, named("A2 A7 G2 G6"))
+  mark(tab, "A2 A7 G2 G6")
   expect not tab.is_visible(show)
   wait_for_check()
   expect tab.is_visible(show) and not tab.is_visible("Hide")

@@ -1,7 +1,7 @@
 // Two fingers are for the browser, and one is for the tool. A page test can't read the zoom, so
 // test/zoom.mjs sees to that.
 import test_tabs { BrowserTab, css, wait }
-import ../player { open_on_phone, pixels, tap_at, tap_marks, text_of }
+import ../helpers/player { open_on_phone, pixels, tap_at, tap_marks, text_of }
 
 with test_tabs
 

@@ -1,6 +1,7 @@
 import test_tabs { BrowserTab, css, wait }
-import ../player {
-  color, first_pins, look_at, mark, open_game, point, stars, text_of, wait_for_check, wipe,
+import ../helpers/games { first_pins }
+import ../helpers/player {
+  color, look_at, mark, named, open_game, point, stars, text_of, wait_for_check, wipe,
 }
 
 with test_tabs
@@ -64,11 +65,9 @@ fn walk(tab: BrowserTab, from: (F64, F64), to: (F64, F64)) {
 // The second pin is pulled right onto the third.
 test "the keyboard pulls each pin as the pointer does, whichever tool was last held" {
   set_time_limit(120s)
-  (pin, target, tool, last_key) = each(
-    (first_pins[0], (8.0, 8.0), "1", "enter"),
-    (first_pins[1], first_pins[2], "2", "escape"),
-    (first_pins[2], (0.0, 7.0), "3", "tab"),
-  )
+  (pull, tool, last_key) =
+    each(("A2 I9", "1", "enter"), ("H4 C7", "2", "escape"), ("C7 A8", "3", "tab"))
+  [pin, target] = named(pull) else panic("there are two points")
   tab = open_game()
   mark(tab, first_pins)
   tab.press(tool)

@@ -1,8 +1,7 @@
 // What the pointer does on the plate when a press is hasty, or wanders.
 import test_tabs { BrowserTab, css, wait }
-import ../player {
-  drag, first_pins, mark, open_game, pixels, point, press, scratch, tap_at, text_of,
-}
+import ../helpers/games { first_pins }
+import ../helpers/player { drag, mark, open_game, pixels, point, press, scratch, tap_at, text_of }
 import ../rules/geometry { Vector }
 import ../rules/plates { deal }
 
@@ -31,7 +30,7 @@ test "a double tap on the plate costs no more peepholes than a single one" {
   set_time_limit(120s)
   (x, y, left) = each((6.05, 6.05, "3"), (0.05, 1.2, "3"), (4.95, 1.5, "2"))
   tab = open_game()
-  mark(tab, [(6.0, 6.0)])
+  mark(tab, "G7")
   tab.click(css("#tool-scratch"))
   for slip in [0.0, 0.12] {
     tab.finger_down(css("canvas"), pixels(tab, x + slip), pixels(tab, y + slip))
@@ -132,7 +131,7 @@ test "a drag that ends where it began changes nothing, wherever it has been" {
   detour = each([(0.6, 0.0)], [(0.0, 2.0), (0.01, 0.0)], [(6.5, 0.0), (1.0, 1.0)])
   tab = open_game()
   press(tab, 4.5, 3.5)
-  mark(tab, [(6.0, 6.0)])
+  mark(tab, "G7")
   tab.click(css("#tool-fork"))
   press(tab, 2.6, 3.9)
   tab.click(css(tool))

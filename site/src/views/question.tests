@@ -1,8 +1,8 @@
 // Whether the page asks before it wipes, and in what words.
 import test_tabs { BrowserTab, css, wait }
-import ../player {
-  drag, first_pins, look_at, mark, named, open_game, point, press, scratch, stars, text_of,
-  wait_for_check,
+import ../helpers/games { first_pins }
+import ../helpers/player {
+  drag, look_at, mark, open_game, point, press, scratch, stars, text_of, wait_for_check,
 }
 
 with test_tabs
@@ -22,7 +22,7 @@ fn try_to_wipe(tab: BrowserTab) -> Text? {
 test "marks that don't match a peephole are asked about, and Cancel changes nothing" {
   set_time_limit(120s)
   tab = open_game()
-  mark(tab, named("A2 D7 H4"))
+  mark(tab, "A2 D7 H4")
   saved = tab.stored(:unsent, "peepholes")
   expect try_to_wipe(tab) == misfit
   tab.click("Cancel")
@@ -37,7 +37,7 @@ test "marks that don't match a peephole are asked about, and Cancel changes noth
 
 test "the right length isn't enough, even while the advice is about forks" {
   tab = open_game()
-  mark(tab, named("B2 D7 I4"))
+  mark(tab, "B2 D7 I4")
   expect text_of(tab, "#comparison") == "Same length" and tab.count(css(".primary")) == 0
   tab.click(css("#tool-fork"))
   expect try_to_wipe(tab) == misfit
@@ -48,7 +48,7 @@ test "the right length isn't enough, even while the advice is about forks" {
 
 test "a film of the wrong length is asked about, with the readout's figure" {
   tab = open_game("/?plate=77")
-  mark(tab, named("A5 B1 E9 F7 G3"))
+  mark(tab, "A5 B1 E9 F7 G3")
   expect text_of(tab, "#comparison") == "0.82 too long"
   expect try_to_wipe(tab) == "Your film is 0.82 too long, and the paint won’t go back on."
   tab.click("Cancel")
@@ -64,7 +64,7 @@ test "marks that have a look-alike are asked about, whether they're right or wro
   tab = open_game("/?plate=77")
   press(tab, 4.5, 3.5)
   press(tab, 1.5, 2.5)
-  mark(tab, named("A5 B1 F7 G3 {last}"))
+  mark(tab, "A5 B1 F7 G3 {last}")
   expect text_of(tab, "#hidden-length, #sketch-length, #peepholes-left") == "13.91|13.91|5"
   wait_for_check()
   expect text_of(tab, ".coach h2") == "It fits, but so do 2 others"
@@ -89,7 +89,7 @@ test "a wipe is asked about until the check is over, and only then is its button
 // With square A3 open, the pins are the only answer. Another tab then repaints and marks again.
 test "a check of other peepholes doesn't let a wipe through, even if this tab hasn't heard" {
   tab = open_game("/?plate=31")
-  mark(tab, named("A3 A7 G2 G7"))
+  mark(tab, "A3 A7 G2 G7")
   unscratched = tab.stored(:unsent, "peepholes")
   scratch(tab, "A3")
   wait_for_check()
@@ -108,7 +108,7 @@ test "the question is the same whichever tool is held, and whatever the advice s
   )
   tab = open_game("/?plate=76")
   press(tab, 0.5, 0.5)
-  mark(tab, named(marks))
+  mark(tab, marks)
   for tool in ["mark", "fork", "scratch"] {
     tab.click(css("#tool-{tool}"))
     expect try_to_wipe(tab) == words
@@ -124,7 +124,7 @@ test "the question is the same whichever tool is held, and whatever the advice s
 // The readout follows a mark that's being dragged, but it's the marks that are down that score.
 test "a mark that's only held over the right point is asked about" {
   tab = open_game()
-  mark(tab, named("A2 D7 H4"))
+  mark(tab, "A2 D7 H4")
   point(tab, 3.0, 6.0)
   tab.pointer_down()
   point(tab, 2.0, 6.0)
@@ -137,9 +137,9 @@ test "a mark that's only held over the right point is asked about" {
 // A tab that the browser has frozen doesn't hear what another saves.
 test "marks that another tab has spoiled are asked about, even if this one hasn't heard" {
   tab = open_game()
-  mark(tab, named("A2 D7 H4"))
+  mark(tab, "A2 D7 H4")
   spoiled = tab.stored(:unsent, "peepholes")
-  drag(tab, (3.0, 6.0), first_pins[2])
+  drag(tab, (3.0, 6.0), (2.0, 6.0))
   wait_for_check()
   tab.store(:unsent, "peepholes", spoiled, is_heard: false)
   expect text_of(tab, ".coach h2") == "It all fits" and try_to_wipe(tab) == misfit

@@ -1,8 +1,8 @@
 // A painted plate keeps its place and size on the screen. These tests have no scroll bars, so
 // test/scroll_bar.mjs sees to those.
 import test_tabs { BoundingBox, BrowserTab, css, wait }
-import ../player {
-  mark, named, open_game, open_on_phone, pixels, point, tap_at, tap_marks, text_of, wait_for_check,
+import ../helpers/player {
+  mark, open_game, open_on_phone, pixels, point, press, tap_at, tap_marks, text_of, wait_for_check,
 }
 
 with test_tabs
@@ -18,7 +18,7 @@ fn open_marked(width: Int, height: Int) -> BrowserTab {
 
   laptop = open_game("/?plate=26")
   laptop.resize(width, height)
-  mark(laptop, named("B4 D9 G2 I8"))
+  mark(laptop, "B4 D9 G2 I8")
   wait_for_check()
   laptop
 }

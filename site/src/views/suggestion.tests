@@ -1,7 +1,8 @@
 // Asking for a square, and how long the suggestion lasts.
 import test_tabs { BrowserTab, css, wait }
-import ../player {
-  drag, mark, named, open_game, point, press, scratch, stars, text_of, wait_for_check, wipe,
+import ../helpers/games { first_pins }
+import ../helpers/player {
+  drag, mark, open_game, press, scratch, stars, text_of, wait_for_check, wipe,
 }
 import ./look_alikes { open_marked }
 
@@ -74,9 +75,9 @@ test "a suggestion doesn't come back with a mark that was lifted" {
   set_time_limit(120s)
   tab = open_marked(77, "E4 B3 F7", "A5 B1 E8 F7 G3")
   expect headline(tab) == "It fits, but so does 1 other" and ask(tab) == "Try square E7 to F8."
-  mark(tab, named("E8"))
+  mark(tab, "E8")
   expect not tab.is_visible(suggest)
-  mark(tab, named("E8"))
+  mark(tab, "E8")
   wait_for_check()
   expect tab.is_visible(suggest) and suggestion(tab) == ""
 }
@@ -102,7 +103,7 @@ test "marks that are nearly tied are still in play" {
 test "there's no button with no look-alike, or many, or no peephole left" {
   set_time_limit(120s)
   (plate, squares, marks, expected, can_show) = each(
-    (1, "", "A2 C7 H4", "It all fits", false),
+    (1, "", first_pins, "It all fits", false),
     (92, "", "B2 C9 D6 F1 H5", "It fits, but so do many others", false),
     (96, "A8 B1 B5 C4 E8 G4 H7", "A3 C9 F1 H7 I1", "It fits, but so does 1 other", true),
   )
@@ -115,7 +116,7 @@ test "the button comes when the check ends, and is there for the last peephole" 
   set_time_limit(120s)
   tab = open_game("/?plate=31")
   scratch(tab, "A8 B8 C8")
-  mark(tab, named("A2 A7 G2 G6"))
+  mark(tab, "A2 A7 G2 G6")
   expect text_of(tab, "#peepholes-left") == "1" and not tab.is_visible(suggest)
   wait_for_check()
   expect tab.is_visible(suggest)

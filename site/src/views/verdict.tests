@@ -1,6 +1,7 @@
 // These play plate 1, whose pins are at A2, C7 and H4.
 import test_tabs { css, wait }
-import ../player { color, first_pins, look_at, mark, open_game, press, stars, text_of, wipe }
+import ../helpers/games { first_pins }
+import ../helpers/player { color, look_at, mark, open_game, press, stars, text_of, wipe }
 
 with test_tabs
 
@@ -22,7 +23,7 @@ test "the right marks win, with more stars for fewer peepholes" {
 
 test "wiping shows the whole film and its pins, and then tells what was missed" {
   tab = open_game()
-  mark(tab, [(0.0, 1.0), (7.0, 4.0), (2.0, 6.0)])
+  mark(tab, "A2 H5 C7")
   tab.click("Wipe the paint away")
   tab.click("Wipe it")
   wait(500ms)
@@ -41,7 +42,7 @@ test "wiping shows the whole film and its pins, and then tells what was missed" 
 
 test "wiping with pins unmarked asks first" {
   tab = open_game()
-  mark(tab, [(0.0, 1.0)])
+  mark(tab, "A2")
   tab.click("Wipe the paint away")
   expect tab.is_visible("You still have 2 pins to mark, and the paint won’t go back on.")
   tab.click("Cancel")
@@ -55,7 +56,7 @@ test "wiping with pins unmarked asks first" {
 
 test "a mark can't be moved onto a pin while the paint is coming off" {
   tab = open_game()
-  mark(tab, [(0.0, 1.0), (7.0, 3.0), (2.0, 7.0)])
+  mark(tab, "A2 H4 C8")
   tab.click("Wipe the paint away")
   tab.click("Wipe it")
   wait(750ms)

@@ -1,5 +1,6 @@
 // Steps for page tests, in the grid's units.
 import test_tabs { BrowserTab, TestColor, css, open_blank_tab, wait }
+import ./games { points }
 
 pub fn open_game(address: Str = "/") -> BrowserTab {
   tab = open_blank_tab()
@@ -52,13 +53,11 @@ pub fn tap_at(tab: BrowserTab, x: F64, y: F64, by_finger: Bool, target: Str = "c
 }
 
 // The places of grid points that are given by name, as in "A2 C7".
-pub fn named(names: Str) -> List<(F64, F64)> {
-  names.split(' ').list().map(name => (F64(name[0] - 'A'), F64(name[1] - '1')))
-}
+pub fn named(names: Str) -> List<(F64, F64)> { points(names).map(it => (F64(it.x), F64(it.y))) }
 
-pub fn mark(tab: BrowserTab, points: [(F64, F64)]) {
+pub fn mark(tab: BrowserTab, names: Str) {
   tab.click(css("#tool-mark"))
-  for (x, y) in points { press(tab, x, y) }
+  for (x, y) in named(names) { press(tab, x, y) }
 }
 
 pub fn tap_marks(tab: BrowserTab, names: Str) {
@@ -100,8 +99,6 @@ pub fn shows_near(tab: BrowserTab, x: F64, y: F64, wanted: Look) -> Bool {
   offsets = [(0.0, 0.0), (0.1, 0.0), (-0.1, 0.0), (0.0, 0.1), (0.0, -0.1)]
   offsets.any(((dx, dy)) => look_at(tab, x + dx, y + dy) == wanted)
 }
-
-pub const first_pins = [(0.0, 1.0), (7.0, 3.0), (2.0, 6.0)]
 
 pub fn wipe(tab: BrowserTab) {
   wait_for_check()
