@@ -4,7 +4,7 @@ import math { tau }
 import test_tabs { css, wait }
 import ./helpers/games { first_pins }
 import ./helpers/player {
-  color, drag, look_at, mark, named, open_game, pixels, point, press, shows_near, text_of,
+  choose, color, drag, look_at, mark, named, open_game, pixels, point, press, shows_near, text_of,
   wait_for_check,
 }
 
@@ -154,7 +154,7 @@ test "a right click scratches nothing" {
 test "a fork that's slid to where two rulers cross draws the third wall, and costs nothing" {
   tab = open_game()
   press(tab, 4.5, 3.5)
-  tab.click(css("#tool-fork"))
+  choose(tab, :fork)
   drag(tab, (4.0, 5.4), (2.7, 4.05))
   point(tab, 7.0, 7.0)
   wait(1s)
@@ -177,7 +177,7 @@ test "a point that a ruler grazes is ringed, and one that it misses isn't" {
 test "forks are cleared away with the plate" {
   tab = open_game()
   press(tab, 4.5, 3.5)
-  tab.click(css("#tool-fork"))
+  choose(tab, :fork)
   press(tab, 2.6, 3.9)
   expect text_of(tab, "#on-plate").contains("C7")
   tab.click("Next plate")
@@ -188,9 +188,9 @@ test "forks are cleared away with the plate" {
 test "a press on a fork's ring marks it, even with the scratching tool" {
   tab = open_game()
   press(tab, 4.5, 3.5)
-  tab.click(css("#tool-fork"))
+  choose(tab, :fork)
   press(tab, 2.6, 3.9)
-  tab.click(css("#tool-scratch"))
+  choose(tab, :scratch)
   press(tab, 2.1, 6.1)
   expect text_of(tab, "#peepholes-left, #marks-left") == "2|2"
 }
@@ -208,7 +208,7 @@ test "doing as the advice says wins the first plate, and a slip is explained" {
   expect text_of(tab, ".primary") == "Wipe the paint away" and tab.count(css(".same")) == 1
   mark(tab, "F6")
   expect text_of(tab, ".coach h2") == "No marks left"
-  tab.click(css("#tool-fork"))
+  choose(tab, :fork)
   expect text_of(tab, ".coach h2") == "Try a junction"
 }
 

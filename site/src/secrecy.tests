@@ -1,6 +1,8 @@
 // A painted plate shows nothing of its pins, beyond its peepholes, its length and its counts.
 import test_tabs { BrowserTab, TestColor, css, wait }
-import ./helpers/player { mark, named, open_game, pixels, point, press, text_of, wait_for_check }
+import ./helpers/player {
+  choose, mark, named, open_game, pixels, point, press, text_of, type_keys, wait_for_check,
+}
 import ./rules/plates { deal }
 
 with test_tabs
@@ -31,10 +33,10 @@ test "a pin gets the same faint mark as the point beside it, by the pointer or t
   is_keyboard = each(false, true)
   tab = open_game("/?plate=60")
   tab.resize(1280, 798)
-  tab.click(css("#tool-mark"))
+  choose(tab, :mark)
   if is_keyboard {
     tab.focus(css("canvas"))
-    for key in "down down down down left left left left".split(' ') { tab.press(key) }
+    type_keys(tab, "down down down down left left left left")
   }
 
   [on_pin, beside] = [("B8", 1.0), ("C8", 2.0)].map(((name, x)) => {

@@ -1,6 +1,6 @@
 // The rules' own tests say what the peepholes give. These see that all of it reaches the canvas.
 import test_tabs { BrowserTab, css, wait }
-import ../helpers/player { color, look_at, open_game, point, press, shows_near }
+import ../helpers/player { choose, color, look_at, open_game, point, press, shows_near }
 import ../rules/grid { all_points, all_squares, square_under }
 import ../rules/peephole { look }
 import ../rules/plates { deal }
@@ -67,7 +67,7 @@ test "on a plate with the most walls, each of the seven gets its ruler" {
 test "the point that a fork's arm grazes is ringed" {
   tab = open_game()
   press(tab, 4.5, 3.5)
-  tab.click(css("#tool-fork"))
+  choose(tab, :fork)
   press(tab, 2.6, 3.9)
   point(tab, 7.0, 7.0)
   wait(1s)

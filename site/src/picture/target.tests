@@ -1,8 +1,8 @@
 // The suggested square, as it shows on the canvas.
 import test_tabs { BrowserTab, css, wait }
-import ../helpers/player { look_at, point, press, text_of }
+import ../helpers/player { choose, look_at, open_marked, point, press, text_of }
 import ../rules/grid { Point, all_squares, names_of }
-import ../views/look_alikes { open_marked, outlined }
+import ../views/look_alikes { outlined }
 
 with test_tabs
 
@@ -47,7 +47,7 @@ test "a press on the target's very edge scratches its square, and leaves the mar
   set_time_limit(120s)
   tab = open_marked(99, "B2", "A7 B2 E6 F1 H7")
   tab.click("Suggest a square")
-  tab.click(css("#tool-scratch"))
+  choose(tab, :scratch)
   expect targets(tab) == "E6"
   press(tab, 4.23, 5.23)
   expect text_of(tab, "#peepholes-left, #marks-left") == "5|0" and targets(tab) == ""

@@ -1,14 +1,11 @@
 // What the advice says of marks that fit.
 import test_tabs { BrowserTab, css, wait }
 import ../helpers/games { first_pins }
-import ../helpers/player { drag, mark, open_game, point, scratch, text_of, wait_for_check }
+import ../helpers/player {
+  checked_headline, drag, mark, open_game, point, scratch, text_of, wait_for_check,
+}
 
 with test_tabs
-
-fn checked_headline(tab: BrowserTab) -> Text {
-  wait_for_check()
-  text_of(tab, ".coach h2")
-}
 
 test "it all fits only once the check has found nothing else" {
   tab = open_game()

@@ -1,6 +1,6 @@
 // What shows together on a phone, whichever way up it's held.
 import test_tabs { BrowserTab, css, wait }
-import ../helpers/player { open_on_phone, tap_marks, text_of, wait_for_check }
+import ../helpers/player { mark, open_game, phone, text_of, wait_for_check }
 
 with test_tabs
 
@@ -21,11 +21,11 @@ fn expect_fit(tab: BrowserTab, width: Int, height: Int) {
 test "on a phone on its side, the plate, the lengths and the tools stay in view as it's marked" {
   set_time_limit(120s)
   (width, height) = each((667, 375), (844, 390))
-  tab = open_on_phone("/?plate=60", width, height)
+  tab = open_game("/?plate=60", on: phone(width, height))
   expect_fit(tab, width, height)
-  tap_marks(tab, "G9")
+  mark(tab, "G9", by: :finger)
   expect text_of(tab, "#on-plate").ends_with("Marked: G9.")
-  tap_marks(tab, "A1 A9 I1 I9")
+  mark(tab, "A1 A9 I1 I9", by: :finger)
   expect text_of(tab, "#marks-left") == "0"
   expect_fit(tab, width, height)
 }
@@ -33,8 +33,8 @@ test "on a phone on its side, the plate, the lengths and the tools stay in view 
 // The plate's name and the readout are as long as they get.
 test "every phone fits either way up, and on its side with the browser's bar showing" {
   set_time_limit(120s)
-  tab = open_on_phone("/?plate=100", 390, 844)
-  tap_marks(tab, "A1 A2 B1 B2 C1")
+  tab = open_game("/?plate=100", on: phone(390, 844))
+  mark(tab, "A1 A2 B1 B2 C1", by: :finger)
   expect text_of(tab, "#comparison") == "11.12 too short"
   phones = [(360, 640), (375, 667), (414, 736), (360, 780), (390, 844), (412, 915), (448, 998)]
   for (short, long) in phones {
@@ -48,7 +48,7 @@ test "every phone fits either way up, and on its side with the browser's bar sho
 test "on a phone on its side, a scroll reaches the wipe, and a double tap on it isn't a yes" {
   set_time_limit(120s)
   (width, height) = each((667, 375), (844, 390), (640, 310), (998, 448))
-  tab = open_on_phone("/?plate=60", width, height)
+  tab = open_game("/?plate=60", on: phone(width, height))
   tab.scroll_by(css(".goal"), 0.0, 999.0)
   wait(1s)
   button = tab.bounding_box("Wipe the paint away")
@@ -62,8 +62,8 @@ test "on a phone on its side, a scroll reaches the wipe, and a double tap on it 
 test "on a phone, a scroll reaches the look-alikes' buttons, and the rest still fits together" {
   set_time_limit(120s)
   (width, height) = each((360, 640), (390, 844), (667, 375), (844, 390))
-  tab = open_on_phone("/?plate=31", width, height)
-  tap_marks(tab, "A2 A7 G2 G6")
+  tab = open_game("/?plate=31", on: phone(width, height))
+  mark(tab, "A2 A7 G2 G6", by: :finger)
   wait_for_check()
   expect_fit(tab, width, height)
   for label in ["Show another answer", "Hide", "Show another answer", "Use these marks"] {
@@ -85,8 +85,8 @@ test "on a phone, a scroll reaches the look-alikes' buttons, and the rest still 
 test "on a phone, one scroll reaches the suggestion and its button, and the rest still fits" {
   set_time_limit(120s)
   (width, height) = each((360, 640), (390, 844), (640, 310), (844, 390))
-  tab = open_on_phone("/?plate=31", width, height)
-  tap_marks(tab, "A2 A7 G2 G6")
+  tab = open_game("/?plate=31", on: phone(width, height))
+  mark(tab, "A2 A7 G2 G6", by: :finger)
   wait_for_check()
   tab.scroll_by(css(".toolbox"), 0.0, 999.0)
   wait(1s)

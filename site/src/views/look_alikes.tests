@@ -2,21 +2,14 @@
 import test_tabs { BrowserTab, css, wait }
 import ../helpers/games { first_pins }
 import ../helpers/player {
-  drag, look_at, mark, open_game, point, press, scratch, text_of, wait_for_check,
+  choose, drag, look_at, mark, open_game, open_marked, point, press, scratch, text_of,
+  wait_for_check,
 }
 import ../rules/grid { Point, all_points, all_squares, names_of }
 
 with test_tabs
 
 const show = "Show another answer"
-
-pub fn open_marked(plate: Int, squares: Str, marks: Str) -> BrowserTab {
-  tab = open_game("/?plate={plate}")
-  if not squares.is_empty() { scratch(tab, squares) }
-  mark(tab, marks)
-  wait_for_check()
-  tab
-}
 
 fn next_answer(tab: BrowserTab) -> Text {
   tab.click(show)
@@ -136,7 +129,7 @@ test "a press on a look-alike's pin costs no peephole, and acts as Mark does" {
   set_time_limit(120s)
   tab = open_marked(77, "E4 B3", "A5 B1 F7 G3 G8")
   tab.click(show)
-  tab.click(css("#tool-scratch"))
+  choose(tab, :scratch)
   for (from, to) in [
     ((4.0, 7.0), (4.0, 7.0)), ((3.81, 7.19), (3.81, 7.19)), ((2.5, 7.5), (4.0, 7.0)),
   ] {
@@ -156,7 +149,7 @@ test "a press on a look-alike's pin costs nothing, even if the pin goes before i
   set_time_limit(120s)
   tab = open_marked(31, "", "A2 A7 G2 G6")
   tab.click(show)
-  tab.click(css("#tool-scratch"))
+  choose(tab, :scratch)
   point(tab, 6.1, 4.1)
   tab.pointer_down()
   tab.fire_event(each(show, "Hide"), "click")

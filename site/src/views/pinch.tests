@@ -1,7 +1,7 @@
 // Two fingers are for the browser, and one is for the tool. A page test can't read the zoom, so
 // test/zoom.mjs sees to that.
 import test_tabs { BrowserTab, css, wait }
-import ../helpers/player { open_on_phone, pixels, tap_at, tap_marks, text_of }
+import ../helpers/player { choose, mark, open_game, phone, pixels, pixels_per_step, press, text_of }
 
 with test_tabs
 
@@ -40,15 +40,15 @@ const below_plate = (4.5, 10.0)
 test "a pinch costs no peephole, even if one finger is off the plate" {
   set_time_limit(120s)
   (upper, lower) = each((on_d4, on_e5), (above_plate, on_e5), (on_d4, below_plate))
-  tab = open_on_phone("/?plate=26", 390, 664)
+  tab = open_game("/?plate=26", on: phone(390, 664))
   pinch(tab, upper, lower, each(true, false))
   expect text_of(tab, "#peepholes-left") == "4"
 }
 
 test "a pinch that begins on a mark leaves it there" {
   set_time_limit(120s)
-  tab = open_on_phone("/?plate=26", 390, 664)
-  tap_marks(tab, "D9")
+  tab = open_game("/?plate=26", on: phone(390, 664))
+  mark(tab, "D9", by: :finger)
   wait(1s)
   pinch(tab, (3.0, 8.0), (4.5, 8.5), true)
   expect text_of(tab, "#on-plate").ends_with("Marked: D9.")
@@ -56,7 +56,7 @@ test "a pinch that begins on a mark leaves it there" {
 
 test "two fingers at rest cost nothing, and then one finger still aims and doesn't scroll" {
   set_time_limit(120s)
-  tab = open_on_phone("/?plate=26", 390, 664)
+  tab = open_game("/?plate=26", on: phone(390, 664))
   before = tab.bounding_box(css("canvas"))
   fingers = [Finger(tab, 1, on_d4), Finger(tab, 2, on_e5)]
   for finger in fingers { finger.land(tab) }
@@ -65,7 +65,7 @@ test "two fingers at rest cost nothing, and then one finger still aims and doesn
   wait(1s)
   finger = Finger(tab, 1, (4.5, 7.5))
   finger.land(tab)
-  finger.slide(tab, 0.0, pixels(tab, 3.5) - pixels(tab, 7.5))
+  finger.slide(tab, 0.0, -4.0 * pixels_per_step(tab))
   finger.lift(tab)
   expect tab.bounding_box(css("canvas")) == before and text_of(tab, "#peepholes-left") == "3"
   expect text_of(tab, "#on-plate").ends_with("Square E4 to F5 shows a wall. Ringed: G2 and I8.")
@@ -97,10 +97,10 @@ fn overlaps(own: Finger, other: Finger, third: Finger) -> List<List<Touch>> {
 test "fingers that overlap change nothing, with any tool and in any order, and one alone does" {
   set_time_limit(120s)
   (tool, x, y) = each(("scratch", 5.5, 1.5), ("mark", 6.0, 6.0), ("fork", 2.66, 3.94))
-  tab = open_on_phone("/", 390, 664)
-  tap_marks(tab, "G7")
-  tab.tap(css("#tool-fork"))
-  tap_at(tab, pixels(tab, 2.66), pixels(tab, 3.94), true)
+  tab = open_game("/", on: phone(390, 664))
+  mark(tab, "G7", by: :finger)
+  choose(tab, :fork, by: :finger)
+  press(tab, 2.66, 3.94, by: :finger)
   tab.tap(css("#tool-{tool}"))
   before = text_of(tab, "#peepholes-left, #on-plate")
   (own, third) = (Finger(tab, 1, (x, y)), Finger(tab, 3, (7.5, 0.5)))

@@ -1,14 +1,10 @@
 import test_tabs { BrowserTab, css, wait }
 import ../helpers/games { first_pins }
 import ../helpers/player {
-  color, look_at, mark, named, open_game, point, stars, text_of, wait_for_check, wipe,
+  color, look_at, mark, named, open_game, point, stars, text_of, type_keys, wait_for_check, wipe,
 }
 
 with test_tabs
-
-fn type_keys(tab: BrowserTab, keys: Str) {
-  for key in keys.split(' ') { tab.press(key) }
-}
 
 test "a plate can be won with the keyboard alone, and is described as it goes" {
   set_time_limit(120s)

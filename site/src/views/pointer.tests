@@ -1,7 +1,10 @@
 // What the pointer does on the plate when a press is hasty, or wanders.
 import test_tabs { BrowserTab, css, wait }
 import ../helpers/games { first_pins }
-import ../helpers/player { drag, mark, open_game, pixels, point, press, scratch, tap_at, text_of }
+import ../helpers/player {
+  Pointer, choose, drag, mark, open_game, pixels, pixels_per_step, point, press, scratch, tap_at,
+  text_of,
+}
 import ../rules/geometry { Vector }
 import ../rules/plates { deal }
 
@@ -31,10 +34,9 @@ test "a double tap on the plate costs no more peepholes than a single one" {
   (x, y, left) = each((6.05, 6.05, "3"), (0.05, 1.2, "3"), (4.95, 1.5, "2"))
   tab = open_game()
   mark(tab, "G7")
-  tab.click(css("#tool-scratch"))
+  choose(tab, :scratch)
   for slip in [0.0, 0.12] {
-    tab.finger_down(css("canvas"), pixels(tab, x + slip), pixels(tab, y + slip))
-    tab.finger_up()
+    press(tab, x + slip, y + slip, by: :finger)
     wait(200ms)
   }
 
@@ -54,12 +56,12 @@ test "a press counts if it comes after a pause, or somewhere else" {
 test "a second tap is free for half a second, and no longer" {
   set_time_limit(120s)
   (pause, left) = each((450ms, "2"), (495ms, "2"), (505ms, "1"), (550ms, "1"))
-  by_finger = each(true, false)
+  pointer = each(Pointer.all)
   tab = open_game()
   (x, y) = (pixels(tab, 5.0), pixels(tab, 1.5))
-  tap_at(tab, x - 4.0, y, by_finger)
+  tap_at(tab, x - 4.0, y, pointer)
   wait(pause)
-  tap_at(tab, x + 4.0, y, by_finger)
+  tap_at(tab, x + 4.0, y, pointer)
   expect text_of(tab, "#peepholes-left") == left
 }
 
@@ -77,9 +79,9 @@ test "a second tap is free within 20 pixels, whichever way it slips, and no fart
   tab = open_game()
   (line_x, line_y) = if across == 0.0 { (6.5, 6.0) } else { (6.0, 6.5) }
   (x, y) = (pixels(tab, line_x) - across / 2.0, pixels(tab, line_y) - down / 2.0)
-  tap_at(tab, x, y, true)
+  tap_at(tab, x, y, :finger)
   wait(450ms)
-  tap_at(tab, x + across, y + down, true)
+  tap_at(tab, x + across, y + down, :finger)
   expect text_of(tab, "#peepholes-left") == left
 }
 
@@ -105,7 +107,7 @@ test "a slow double click on Cancel costs no peephole either" {
   tab.click("Cancel")
   wait(pause)
   (x, y) = (cancel.x + cancel.width / 2.0, cancel.y + cancel.height / 2.0)
-  tap_at(tab, x - canvas.x, y - canvas.y, false)
+  tap_at(tab, x - canvas.x, y - canvas.y, :mouse)
   expect text_of(tab, "#peepholes-left") == left
 }
 
@@ -132,7 +134,7 @@ test "a drag that ends where it began changes nothing, wherever it has been" {
   tab = open_game()
   press(tab, 4.5, 3.5)
   mark(tab, "G7")
-  tab.click(css("#tool-fork"))
+  choose(tab, :fork)
   press(tab, 2.6, 3.9)
   tab.click(css(tool))
   before = standing(tab)
@@ -152,7 +154,7 @@ fn rings(tab: BrowserTab) -> Text { text_of(tab, "#on-plate").cut_text("Ringed: 
 // The ruler runs from A2 through the fork, so the grip is 0.2 of a step farther along it.
 test "a fork that's held near its edge, and dragged away and back, keeps its rings" {
   tab = open_game()
-  tab.click(css("#tool-fork"))
+  choose(tab, :fork)
   press(tab, 2.66, 3.94)
   expect rings(tab) == "A2, C7 and H4."
   drag(tab, (2.794, 4.088), (2.794, 4.088), via: [(3.465, 4.829)])
@@ -168,10 +170,10 @@ test "a fork that's held near its edge, and dragged away and back, stays on its 
   near = crossing + crossing.direction_to(Vector { x: 8.0, y: 7.0 }) * 0.1
   tab = open_game("/?plate=26")
   scratch(tab, "D8")
-  tab.click(css("#tool-fork"))
+  choose(tab, :fork)
   press(tab, near.x, near.y)
   expect rings(tab) == "D9 and I8."
   grip = (crossing.x + 0.25, crossing.y)
-  drag(tab, grip, grip, via: [(grip.0 + 100.0 / pixels(tab, 0.2), grip.1)])
+  drag(tab, grip, grip, via: [(grip.0 + 100.0 / pixels_per_step(tab), grip.1)])
   expect rings(tab) == "D9 and I8."
 }

@@ -2,7 +2,7 @@
 import test_tabs { BrowserTab, css, wait }
 import ../helpers/games { first_pins }
 import ../helpers/player {
-  drag, look_at, mark, open_game, point, press, scratch, stars, text_of, wait_for_check,
+  choose, drag, look_at, mark, open_game, point, press, scratch, stars, text_of, wait_for_check,
 }
 
 with test_tabs
@@ -39,7 +39,7 @@ test "the right length isn't enough, even while the advice is about forks" {
   tab = open_game()
   mark(tab, "B2 D7 I4")
   expect text_of(tab, "#comparison") == "Same length" and tab.count(css(".primary")) == 0
-  tab.click(css("#tool-fork"))
+  choose(tab, :fork)
   expect try_to_wipe(tab) == misfit
   tab.click("Wipe it")
   wait(2s)

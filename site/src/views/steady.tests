@@ -2,26 +2,13 @@
 // test/scroll_bar.mjs sees to those.
 import test_tabs { BoundingBox, BrowserTab, css, wait }
 import ../helpers/player {
-  mark, open_game, open_on_phone, pixels, point, press, tap_at, tap_marks, text_of, wait_for_check,
+  Pointer, choose, laptop, open_game, open_marked, phone, pixels, point, press, tap_at, text_of,
 }
 
 with test_tabs
 
-// The marks are the pins, and have two look-alikes. A window of under 1,000 pixels is a phone's.
-fn open_marked(width: Int, height: Int) -> BrowserTab {
-  if width < 1000 {
-    phone = open_on_phone("/?plate=26", width, height)
-    tap_marks(phone, "B4 D9 G2 I8")
-    wait_for_check()
-    return phone
-  }
-
-  laptop = open_game("/?plate=26")
-  laptop.resize(width, height)
-  mark(laptop, "B4 D9 G2 I8")
-  wait_for_check()
-  laptop
-}
+// Plate 26's pins, which have two look-alikes.
+const pins = "B4 D9 G2 I8"
 
 fn plate(tab: BrowserTab) -> BoundingBox { tab.bounding_box(css("canvas")) }
 
@@ -34,22 +21,23 @@ fn scroll_to_foot(tab: BrowserTab) -> BoundingBox {
 
 // Taps the spot on the screen that has this place if the plate is at `box`. A step that's aimed at
 // the canvas would first scroll all of it into view.
-fn tap_spot(tab: BrowserTab, box: BoundingBox, x: F64, y: F64) {
+fn tap_spot(tab: BrowserTab, box: BoundingBox, x: F64, y: F64, by: Pointer) {
   page = tab.bounding_box(css("html"))
   (across, down) = (box.x + pixels(tab, x) - page.x, box.y + pixels(tab, y) - page.y)
-  tap_at(tab, across, down, page.width < 1000.0, target: "html")
+  tap_at(tab, across, down, by, target: "html")
 }
 
 test "at the foot of the page, a mark that's lifted goes back with a tap on the same spot" {
   set_time_limit(120s)
-  (width, height) = each((390, 664), (375, 667), (360, 640), (1366, 650), (1280, 600))
-  tab = open_marked(width, height)
-  tab.click(css("#tool-scratch"))
+  device =
+    each(phone(390, 664), phone(375, 667), phone(360, 640), laptop(1366, 650), laptop(1280, 600))
+  tab = open_marked(26, "", pins, on: device)
+  choose(tab, :scratch)
   at_top = plate(tab)
   before = scroll_to_foot(tab)
   expect before.y < at_top.y
   for marks in ["B4, D9 and G2", "B4, D9, G2 and I8"] {
-    tap_spot(tab, before, 8.0, 7.0)
+    tap_spot(tab, before, 8.0, 7.0, device.pointer)
     wait(700ms)
     expect plate(tab) == before and text_of(tab, "#on-plate").ends_with("Marked: {marks}.")
   }
@@ -59,10 +47,10 @@ test "at the foot of the page, a mark that's lifted goes back with a tap on the 
 
 test "at the foot of the page, a double tap on a mark leaves it where it was" {
   set_time_limit(120s)
-  tab = open_marked(390, 664)
+  tab = open_marked(26, "", pins, on: phone(390, 664))
   before = scroll_to_foot(tab)
   for _ in 0..2 {
-    tap_spot(tab, before, 3.0, 8.0)
+    tap_spot(tab, before, 3.0, 8.0, :finger)
     wait(150ms)
   }
 
@@ -71,17 +59,17 @@ test "at the foot of the page, a double tap on a mark leaves it where it was" {
 
 test "the plate stays put when the suggested square is scratched" {
   set_time_limit(120s)
-  tab = open_marked(390, 664)
+  tab = open_marked(26, "", pins, on: phone(390, 664))
   for target in [css("#tool-scratch"), "Suggest a square"] { tab.tap(target) }
   before = scroll_to_foot(tab)
-  tap_spot(tab, before, 2.5, 3.5)
+  tap_spot(tab, before, 2.5, 3.5, :finger)
   wait(1s)
   expect text_of(tab, "#peepholes-left, .coach h2") == "3|It all fits" and plate(tab) == before
 }
 
 test "the plate stays put when a look-alike is hidden or used" {
   set_time_limit(120s)
-  tab = open_marked(390, 664)
+  tab = open_marked(26, "", pins, on: phone(390, 664))
   tab.tap("Show another answer")
   before = scroll_to_foot(tab)
   tab.tap(each("Hide", "Use these marks"))
@@ -102,10 +90,10 @@ const tour: List<Step> = [
   :tap(6.5, 5.5), :tap(7.5, 5.5),
 ]
 
-fn take_step(tab: BrowserTab, step: Step) {
+fn take_step(tab: BrowserTab, step: Step, by: Pointer) {
   match step {
     :choose(tool) => tab.fire_event(css("#tool-{tool}"), "click")
-    :tap(x, y) => tap_spot(tab, plate(tab), x, y)
+    :tap(x, y) => tap_spot(tab, plate(tab), x, y, by)
     :press(label) => tab.fire_event(label, "click")
     :open_and_close(label) => {
       tab.fire_event(label, "click")
@@ -117,8 +105,9 @@ fn take_step(tab: BrowserTab, step: Step) {
 // A click would scroll to its button, so the tour only fires the buttons' events.
 test "nothing but a scroll moves a painted plate, in any layout" {
   set_time_limit(120s)
-  (width, height) = each((320, 568), (390, 844), (667, 375), (800, 600), (1280, 600))
-  tab = open_marked(width, height)
+  device =
+    each(phone(320, 568), phone(390, 844), phone(667, 375), phone(800, 600), laptop(1280, 600))
+  tab = open_marked(26, "", pins, on: device)
   for step in tour {
     // Each step starts afresh, in case an earlier one has left room to spare.
     tab.scroll_by(css(".coach"), 0.0, -999.0)
@@ -127,7 +116,7 @@ test "nothing but a scroll moves a painted plate, in any layout" {
     always(
       () => plate(tab) == before,
       () => {
-        take_step(tab, step)
+        take_step(tab, step, device.pointer)
         wait(500ms)
       },
     )
@@ -138,7 +127,7 @@ test "nothing but a scroll moves a painted plate, in any layout" {
 
 test "the focus that a button hands back doesn't scroll the page" {
   set_time_limit(120s)
-  tab = open_marked(390, 664)
+  tab = open_marked(26, "", pins, on: phone(390, 664))
   before = plate(tab)
   for label in ["Show another answer", each("Hide", "Use these marks")] {
     tab.fire_event(label, "click")
@@ -150,9 +139,9 @@ test "the focus that a button hands back doesn't scroll the page" {
 
 test "back at the top, the page gives back the room that it kept" {
   set_time_limit(120s)
-  tab = open_marked(390, 664)
-  tap_spot(tab, scroll_to_foot(tab), 8.0, 7.0)
-  tab.tap(css("#tool-scratch"))
+  tab = open_marked(26, "", pins, on: phone(390, 664))
+  tap_spot(tab, scroll_to_foot(tab), 8.0, 7.0, :finger)
+  choose(tab, :scratch, by: :finger)
   tab.scroll_by(css(".coach"), 0.0, -999.0)
   wait(1s)
   page = tab.bounding_box(css("html"))

@@ -2,9 +2,9 @@
 import test_tabs { BrowserTab, css, wait }
 import ../helpers/games { first_pins }
 import ../helpers/player {
-  drag, mark, open_game, press, scratch, stars, text_of, wait_for_check, wipe,
+  checked_headline, choose, drag, mark, open_game, open_marked, press, scratch, stars, text_of,
+  wait_for_check, wipe,
 }
-import ./look_alikes { open_marked }
 
 with test_tabs
 
@@ -18,15 +18,10 @@ fn ask(tab: BrowserTab) -> Text {
   suggestion(tab)
 }
 
-fn headline(tab: BrowserTab) -> Text {
-  wait_for_check()
-  text_of(tab, ".coach h2")
-}
-
 test "a suggestion is free and keeps the tool, and scratching it can win three stars" {
   set_time_limit(120s)
   tab = open_marked(26, "", "B4 D9 G2 I8")
-  expect headline(tab) == "It fits, but so do 2 others" and suggestion(tab) == ""
+  expect checked_headline(tab) == "It fits, but so do 2 others" and suggestion(tab) == ""
   saved = tab.stored(:unsent, "peepholes")
   expect ask(tab) == "Try square C4 to D5."
   screen = tab.screen()
@@ -34,10 +29,10 @@ test "a suggestion is free and keeps the tool, and scratching it can win three s
   expect tab.screen() == screen and tab.stored(:unsent, "peepholes") == saved
   expect tab.attribute(css("#tool-mark"), "aria-pressed") == "true"
   expect text_of(tab, "#peepholes-left") == "4"
-  tab.click(css("#tool-scratch"))
+  choose(tab, :scratch)
   expect suggestion(tab) == "Try square C4 to D5."
   scratch(tab, "C4")
-  expect text_of(tab, "#peepholes-left") == "3" and headline(tab) == "It all fits"
+  expect text_of(tab, "#peepholes-left") == "3" and checked_headline(tab) == "It all fits"
   expect suggestion(tab) == "" and not tab.is_visible(suggest)
   wipe(tab)
   expect stars(tab) == "3 of 3 stars"
@@ -53,14 +48,15 @@ test "a suggestion stays while a look-alike comes and goes, and may rule out the
   tab.click("Hide")
   expect suggestion(tab) == "Try square C4 to D5."
   scratch(tab, "C4")
-  expect headline(tab) == "Something’s off" and suggestion(tab) == ""
+  expect checked_headline(tab) == "Something’s off" and suggestion(tab) == ""
   expect not tab.is_visible(suggest)
 }
 
 test "a suggestion goes when a look-alike's marks are used, and at a reload" {
   set_time_limit(120s)
   tab = open_marked(99, "B2", "A7 B2 E6 F1 H7")
-  expect headline(tab) == "It fits, but so do 2 others" and ask(tab) == "Try square E6 to F7."
+  expect checked_headline(tab) == "It fits, but so do 2 others"
+    and ask(tab) == "Try square E6 to F7."
   tab.click(show)
   expect text_of(tab, "#answer") == "Answer 1 of 2: A7, B2, E6, F1 and F9."
   tab.click("Use these marks")
@@ -74,7 +70,8 @@ test "a suggestion goes when a look-alike's marks are used, and at a reload" {
 test "a suggestion doesn't come back with a mark that was lifted" {
   set_time_limit(120s)
   tab = open_marked(77, "E4 B3 F7", "A5 B1 E8 F7 G3")
-  expect headline(tab) == "It fits, but so does 1 other" and ask(tab) == "Try square E7 to F8."
+  expect checked_headline(tab) == "It fits, but so does 1 other"
+    and ask(tab) == "Try square E7 to F8."
   mark(tab, "E8")
   expect not tab.is_visible(suggest)
   mark(tab, "E8")
@@ -91,13 +88,14 @@ test "a suggestion doesn't come back with its plate, and an empty square can set
   expect tab.is_visible(suggest) and suggestion(tab) == ""
   scratch(tab, "A1")
   expect text_of(tab, "#on-plate").contains("Square A1 to B2 shows nothing.")
-  expect headline(tab) == "It all fits"
+  expect checked_headline(tab) == "It all fits"
 }
 
 test "marks that are nearly tied are still in play" {
   set_time_limit(120s)
   tab = open_marked(59, "", "B5 C1 D8 I1 I5")
-  expect headline(tab) == "It fits, but so does 1 other" and ask(tab) == "Try square B4 to C5."
+  expect checked_headline(tab) == "It fits, but so does 1 other"
+    and ask(tab) == "Try square B4 to C5."
 }
 
 test "there's no button with no look-alike, or many, or no peephole left" {
@@ -108,7 +106,7 @@ test "there's no button with no look-alike, or many, or no peephole left" {
     (96, "A8 B1 B5 C4 E8 G4 H7", "A3 C9 F1 H7 I1", "It fits, but so does 1 other", true),
   )
   tab = open_marked(plate, squares, marks)
-  expect headline(tab) == expected and tab.is_visible(show) == can_show
+  expect checked_headline(tab) == expected and tab.is_visible(show) == can_show
   expect not tab.is_visible(suggest)
 }
 
@@ -127,7 +125,7 @@ test "a suggestion stays through other tools, a refused move and a wipe that's c
   tab = open_marked(31, "", "A2 A7 G2 G6")
   expect ask(tab) == "Try square B4 to C5."
   press(tab, 8.0, 8.0)
-  expect headline(tab) == "No marks left"
+  expect checked_headline(tab) == "No marks left"
   drag(tab, (0.0, 1.0), (0.0, 1.0), via: [(3.0, 1.0)])
   for tool in ["fork", "scratch", "mark"] { tab.click(css("#tool-{tool}")) }
   for label in ["Wipe the paint away", "Cancel"] { tab.click(label) }
