@@ -2,10 +2,10 @@
 // the square whose center is (1.5, 2.5).
 import math { tau }
 import test_tabs { css, wait }
+import ./helpers/canvas { color, look_at, shows_near }
 import ./helpers/games { first_pins }
 import ./helpers/player {
-  choose, color, drag, look_at, mark, named, open_game, pixels, point, press, shows_near, text_of,
-  wait_for_check,
+  choose, drag, mark, named, open_game, pixels, point, press, text_of, wait_for_check,
 }
 
 with test_tabs

@@ -1,5 +1,5 @@
-// Steps for page tests, in the grid's units.
-import test_tabs { BrowserTab, TestColor, css, open_blank_tab, wait }
+// What a player does and reads, for page tests. Places are in the grid's units.
+import test_tabs { BrowserTab, css, open_blank_tab, wait }
 import ../rules/tools { Tool }
 import ./games { points }
 
@@ -96,30 +96,6 @@ pub fn text_of(tab: BrowserTab, selector: Str) -> Text { tab.texts(css(selector)
 pub fn checked_headline(tab: BrowserTab) -> Text {
   wait_for_check()
   text_of(tab, ".coach h2")
-}
-
-pub fn color(tab: BrowserTab, x: F64, y: F64) -> TestColor {
-  tab.color_at(css("canvas"), pixels(tab, x), pixels(tab, y))
-}
-
-pub type Look = paint | glass | film | ruler | mark | fork | look_alike | target | other
-
-pub fn look_at(tab: BrowserTab, x: F64, y: F64) -> Look {
-  TestColor { r, g, b, .. } = color(tab, x, y)
-  if max(r, max(g, b)) < 90 { return :glass }
-  if r > 200 and g < 70 { return :mark }
-  if b > 200 and r < 70 { return :fork }
-  if 110 < r < 160 and g < 80 and b > 160 { return :look_alike }
-  if r < 40 and 110 < g < 160 and b < 90 { return :target }
-  if r - b > 45 and g - b > 25 { return :ruler }
-  if r > 180 and 4 < g - r < 26 and 0 < g - b < 14 { return :paint }
-  if min(r, min(g, b)) > 150 and max(r, max(g, b)) > 235 { :film } else { :other }
-}
-
-// Whether anything within a tenth of a step of the place looks that way.
-pub fn shows_near(tab: BrowserTab, x: F64, y: F64, wanted: Look) -> Bool {
-  offsets = [(0.0, 0.0), (0.1, 0.0), (-0.1, 0.0), (0.0, 0.1), (0.0, -0.1)]
-  offsets.any(((dx, dy)) => look_at(tab, x + dx, y + dy) == wanted)
 }
 
 pub fn wipe(tab: BrowserTab) {

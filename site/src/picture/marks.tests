@@ -1,23 +1,13 @@
 // Every mark reaches the canvas. Plate 60's pins are at B3, B8, F2, G9 and I6.
 import json
 import test_tabs { BrowserTab, css, wait }
+import ../helpers/canvas { color, drawn_marks, look_at }
 import ../helpers/games { points }
-import ../helpers/player { color, look_at, mark, named, open_game, point, text_of }
+import ../helpers/player { mark, named, open_game, point, text_of }
 import ../rules/grid { all_points, names_of, places }
 import ../rules/steiner { shortest_film }
 
 with test_tabs
-
-// A mark is red on all four sides of its cross, which the dashed film never is.
-fn has_mark(tab: BrowserTab, place: Vector) -> Bool {
-  ways = [(0.15, 0.0), (0.0, 0.15), (-0.15, 0.0), (0.0, -0.15)]
-  ways.all(((x, y)) => look_at(tab, place.x + x, place.y + y) == :mark)
-}
-
-fn drawn_marks(tab: BrowserTab, among: [Point]) -> Text {
-  wait(300ms)
-  names_of(among.filter(it => has_mark(tab, it.place())))
-}
 
 test "five marks are drawn where they were put, and there's no other" {
   set_time_limit(120s)

@@ -1,21 +1,13 @@
 // The rules' own tests say what the peepholes give. These see that all of it reaches the canvas.
 import test_tabs { BrowserTab, css, wait }
-import ../helpers/player { choose, color, look_at, open_game, point, press, shows_near }
-import ../rules/grid { all_points, all_squares, square_under }
+import ../helpers/canvas { color, drawn_rings, look_at, looks_round, shows_near }
+import ../helpers/player { choose, open_game, point, press }
+import ../rules/grid { all_squares, names_of, square_under }
 import ../rules/peephole { look }
 import ../rules/plates { deal }
 import ../rules/rulers { grazed_points, rulers_for }
 
 with test_tabs
-
-// A ring is 0.15 from its point. It's dark all the way round, which no line or ruler is.
-fn is_ringed(tab: BrowserTab, place: Vector) -> Bool {
-  ways = [(0.15, 0.0), (0.0, 0.15), (-0.15, 0.0), (0.0, -0.15)]
-  ways.count(
-    ((x, y)) => look_at(tab, place.x + x, place.y + y) == :ruler
-      and color(tab, place.x + x, place.y + y).r < 200
-  ) >= 3
-}
 
 test "with every peephole spent, each one is drawn with its walls, rulers and rings" {
   set_time_limit(120s)
@@ -34,10 +26,7 @@ test "with every peephole spent, each one is drawn with its walls, rulers and ri
   wait(2s)
   expect squares.size == 7
   sights = squares.map(square => look(film, square))
-  for center in squares.map(square => square.center()) {
-    ways = [(0.45, 0.0), (0.0, 0.45), (-0.45, 0.0), (0.0, -0.45)]
-    expect ways.any(((x, y)) => look_at(tab, center.x + x, center.y + y) == :glass)
-  }
+  for square in squares { expect looks_round(tab, square.center(), 0.45).has(:glass) }
 
   // Against the dark glass, a wall's core is nearly white, whatever its hue.
   for piece in sights.flat_map(sight => sight.pieces).filter(piece => piece.length() > 0.2) {
@@ -48,7 +37,7 @@ test "with every peephole spent, each one is drawn with its walls, rulers and ri
 
   spans = rulers_for(sights).map(ruler => ruler.span)
   expect spans.size == film.walls.size
-  expect all_points().filter(it => is_ringed(tab, it.place())) == grazed_points(spans)
+  expect drawn_rings(tab) == names_of(grazed_points(spans))
 }
 
 test "on a plate with the most walls, each of the seven gets its ruler" {

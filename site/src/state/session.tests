@@ -1,8 +1,7 @@
 import test_tabs { css, open_blank_tab, wait }
+import ../helpers/canvas { look_at }
 import ../helpers/games { first_pins }
-import ../helpers/player {
-  look_at, mark, open_game, point, press, stars, text_of, wait_for_check, wipe,
-}
+import ../helpers/player { mark, open_game, point, press, stars, text_of, wait_for_check, wipe }
 
 with test_tabs
 

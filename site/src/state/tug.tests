@@ -1,6 +1,7 @@
 import test_tabs { wait }
+import ../helpers/canvas { look_at }
 import ../helpers/games { first_pins }
-import ../helpers/player { look_at, mark, open_game, point, stars, text_of, wipe }
+import ../helpers/player { mark, open_game, point, stars, text_of, wipe }
 
 with test_tabs
 

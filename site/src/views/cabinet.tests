@@ -1,6 +1,7 @@
 import test_tabs { css, wait }
+import ../helpers/canvas { look_at }
 import ../helpers/games { first_pins }
-import ../helpers/player { look_at, mark, open_game, press, text_of, wipe }
+import ../helpers/player { mark, open_game, press, text_of, wipe }
 import ../rules/plates { Level, deal }
 
 with test_tabs

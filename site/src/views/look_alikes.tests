@@ -1,11 +1,10 @@
 // Showing the look-alikes, and putting them away.
 import test_tabs { BrowserTab, css, wait }
+import ../helpers/canvas { drawn_outlines, drawn_pins, look_at }
 import ../helpers/games { first_pins }
 import ../helpers/player {
-  choose, drag, look_at, mark, open_game, open_marked, point, press, scratch, text_of,
-  wait_for_check,
+  choose, drag, mark, open_game, open_marked, point, press, scratch, text_of, wait_for_check,
 }
-import ../rules/grid { Point, all_points, all_squares, names_of }
 
 with test_tabs
 
@@ -14,28 +13,6 @@ const show = "Show another answer"
 fn next_answer(tab: BrowserTab) -> Text {
   tab.click(show)
   text_of(tab, "#answer")
-}
-
-// A wall or a pin can cover part of an outline, or look like part of one, but never most of it.
-pub fn outlined(tab: BrowserTab) -> Text {
-  wait(300ms)
-  sides = [(-0.44, 0.0), (0.44, 0.0), (0.0, -0.44), (0.0, 0.44)]
-  squares = all_squares().filter(square => {
-    at = square.center()
-    sides.count(((x, y)) => look_at(tab, at.x + x, at.y + y) == :look_alike) >= 3
-  })
-
-  names_of(squares.map(square => Point { x: square.x, y: square.y }))
-}
-
-// A pin's ring shows even round a mark.
-fn drawn_pins(tab: BrowserTab) -> Text {
-  wait(300ms)
-  ways = [(0.255, 0.0), (0.0, -0.255), (-0.255, 0.0)]
-  names_of(all_points().filter(point => {
-    at = point.place()
-    ways.all(((x, y)) => look_at(tab, at.x + x, at.y + y) == :look_alike)
-  }))
 }
 
 test "there's no button while the check runs, or with no look-alike, or with many" {
@@ -53,16 +30,18 @@ test "each press draws the next look-alike and outlines where it differs, going 
   set_time_limit(120s)
   tab = open_marked(77, "E4 B3", "A5 B1 F7 G3 G8")
   expect next_answer(tab) == "Answer 1 of 2: A5, B1, E8, F7 and G3."
-  expect drawn_pins(tab) == "A5, B1, E8, F7 and G3" and outlined(tab) == "E7 and F7"
+  expect drawn_pins(tab) == "A5, B1, E8, F7 and G3" and drawn_outlines(tab) == "E7 and F7"
   expect text_of(tab, "#outlined").ends_with(": E7 to F8 and F7 to G8.")
   expect look_at(tab, 4.5, 6.5) == :look_alike
   expect next_answer(tab) == "Answer 2 of 2: A5, B1, F7, G3 and H2."
-  expect drawn_pins(tab) == "A5, B1, F7, G3 and H2" and outlined(tab) == "F7 and G2"
+  expect drawn_pins(tab) == "A5, B1, F7, G3 and H2" and drawn_outlines(tab) == "F7 and G2"
   expect text_of(tab, "#outlined").ends_with(": F7 to G8 and G2 to H3.")
   expect look_at(tab, 4.5, 6.5) == :paint and look_at(tab, 6.5, 1.5) == :look_alike
   expect next_answer(tab) == "Answer 1 of 2: A5, B1, E8, F7 and G3."
   tab.click("Hide")
-  expect drawn_pins(tab) == "" and outlined(tab) == "" and text_of(tab, "#answer, #outlined") == ""
+  expect drawn_pins(tab) == ""
+    and drawn_outlines(tab) == ""
+    and text_of(tab, "#answer, #outlined") == ""
 }
 
 test "scratching the outlined squares rules the look-alikes out, and wins" {
@@ -73,7 +52,7 @@ test "scratching the outlined squares rules the look-alikes out, and wins" {
   expect text_of(tab, "#peepholes-left, #answer") == "4" and drawn_pins(tab) == ""
   expect text_of(tab, ".coach h2") == "It fits, but so does 1 other"
   expect next_answer(tab) == "Answer 1 of 1: A5, B1, F7, G3 and H2."
-  expect outlined(tab) == "E7 and G2"
+  expect drawn_outlines(tab) == "E7 and G2"
   scratch(tab, "G2")
   wait_for_check()
   expect text_of(tab, ".coach h2") == "It all fits" and not tab.is_visible(show)

@@ -1,8 +1,9 @@
 // Whether the page asks before it wipes, and in what words.
 import test_tabs { BrowserTab, css, wait }
+import ../helpers/canvas { look_at }
 import ../helpers/games { first_pins }
 import ../helpers/player {
-  choose, drag, look_at, mark, open_game, point, press, scratch, stars, text_of, wait_for_check,
+  choose, drag, mark, open_game, point, press, scratch, stars, text_of, wait_for_check,
 }
 
 with test_tabs

@@ -1,7 +1,8 @@
 // These play plate 1, whose pins are at A2, C7 and H4.
 import test_tabs { css, wait }
+import ../helpers/canvas { color, look_at }
 import ../helpers/games { first_pins }
-import ../helpers/player { color, look_at, mark, open_game, press, stars, text_of, wipe }
+import ../helpers/player { mark, open_game, press, stars, text_of, wipe }
 
 with test_tabs
 
