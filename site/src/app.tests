@@ -4,9 +4,7 @@ import math { tau }
 import test_tabs { css, wait }
 import ./helpers/canvas { color, look_at, shows_near }
 import ./helpers/games { first_pins }
-import ./helpers/player {
-  choose, drag, mark, named, open_game, pixels, point, press, text_of, wait_for_check,
-}
+import ./helpers/player { choose, drag, mark, named, open_game, pixels, point, press, text_of, wait_for_check }
 
 with test_tabs
 

@@ -5,6 +5,7 @@ import ../helpers/games { first_pins }
 import ../helpers/player {
   choose, drag, mark, open_game, open_marked, point, press, scratch, text_of, wait_for_check,
 }
+import ../helpers/saves { save_unheard, saved_text }
 
 with test_tabs
 
@@ -162,19 +163,14 @@ test "marks that were nearly tied don't become a look-alike" {
   expect text_of(tab, ".coach h2") == "It all fits" and not tab.is_visible(show)
 }
 
-// A tab that the browser has frozen doesn't hear what another saves.
 test "a look-alike isn't used if another tab has played since, even if this one hasn't heard" {
   set_time_limit(120s)
   tab = open_marked(31, "", "A2 A7 G2 G6")
   tab.click(show)
-  saved = tab.stored(:unsent, "peepholes") else panic("the marks are saved")
-  newer = each(
-    saved.replace(`"scratched":[]`, `"scratched":[{"x":0,"y":2}]`),
-    saved.replace(`{"x":0,"y":1}`, `{"x":8,"y":8}`),
-  )
-  tab.store(:unsent, "peepholes", newer, is_heard: false)
+  (squares, marks) = each(("A3", "A2 A7 G2 G6"), ("", "I9 A7 G2 G6"))
+  newer = save_unheard(tab, 31, squares, marks)
   tab.click("Use these marks")
-  expect newer != saved and tab.stored(:unsent, "peepholes") == newer
+  expect saved_text(tab) == newer
   expect text_of(tab, "#answer") == ""
 }
 

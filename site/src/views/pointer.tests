@@ -1,10 +1,7 @@
 // What the pointer does on the plate when a press is hasty, or wanders.
 import test_tabs { BrowserTab, css, wait }
 import ../helpers/games { first_pins }
-import ../helpers/player {
-  Pointer, choose, drag, mark, open_game, pixels, pixels_per_step, point, press, scratch, tap_at,
-  text_of,
-}
+import ../helpers/player { Pointer, choose, drag, mark, open_game, pixels, pixels_per_step, point, press, scratch, tap_at, text_of }
 import ../rules/geometry { Vector }
 import ../rules/plates { deal }
 

@@ -5,6 +5,7 @@ import ../helpers/games { first_pins }
 import ../helpers/player {
   choose, drag, mark, open_game, point, press, scratch, stars, text_of, wait_for_check,
 }
+import ../helpers/saves { save_unheard, saved_text }
 
 with test_tabs
 
@@ -24,12 +25,12 @@ test "marks that don't match a peephole are asked about, and Cancel changes noth
   set_time_limit(120s)
   tab = open_game()
   mark(tab, "A2 D7 H4")
-  saved = tab.stored(:unsent, "peepholes")
+  saved = saved_text(tab)
   expect try_to_wipe(tab) == misfit
   tab.click("Cancel")
   tab.reload()
   wait(1s)
-  expect tab.stored(:unsent, "peepholes") == saved and look_at(tab, 7.5, 7.5) == :paint
+  expect saved_text(tab) == saved and look_at(tab, 7.5, 7.5) == :paint
   expect text_of(tab, "#on-plate").ends_with("Marked: A2, D7 and H4.")
   expect text_of(tab, "#peepholes-left") == "3"
   drag(tab, (3.0, 6.0), (2.0, 6.0))
@@ -91,10 +92,9 @@ test "a wipe is asked about until the check is over, and only then is its button
 test "a check of other peepholes doesn't let a wipe through, even if this tab hasn't heard" {
   tab = open_game("/?plate=31")
   mark(tab, "A3 A7 G2 G7")
-  unscratched = tab.stored(:unsent, "peepholes")
   scratch(tab, "A3")
   wait_for_check()
-  tab.store(:unsent, "peepholes", unscratched, is_heard: false)
+  _ = save_unheard(tab, 31, "", "A3 A7 G2 G7")
   expect text_of(tab, ".coach h2") == "It all fits" and try_to_wipe(tab) == unchecked
 }
 
@@ -135,14 +135,12 @@ test "a mark that's only held over the right point is asked about" {
   expect tab.is_visible(misfit)
 }
 
-// A tab that the browser has frozen doesn't hear what another saves.
 test "marks that another tab has spoiled are asked about, even if this one hasn't heard" {
   tab = open_game()
   mark(tab, "A2 D7 H4")
-  spoiled = tab.stored(:unsent, "peepholes")
   drag(tab, (3.0, 6.0), (2.0, 6.0))
   wait_for_check()
-  tab.store(:unsent, "peepholes", spoiled, is_heard: false)
+  _ = save_unheard(tab, 1, "", "A2 D7 H4")
   expect text_of(tab, ".coach h2") == "It all fits" and try_to_wipe(tab) == misfit
 }
 

@@ -5,6 +5,7 @@ import ../helpers/player {
   checked_headline, choose, drag, mark, open_game, open_marked, press, scratch, stars, text_of,
   wait_for_check, wipe,
 }
+import ../helpers/saves { save_unheard, saved_text }
 
 with test_tabs
 
@@ -22,11 +23,11 @@ test "a suggestion is free and keeps the tool, and scratching it can win three s
   set_time_limit(120s)
   tab = open_marked(26, "", "B4 D9 G2 I8")
   expect checked_headline(tab) == "It fits, but so do 2 others" and suggestion(tab) == ""
-  saved = tab.stored(:unsent, "peepholes")
+  saved = saved_text(tab)
   expect ask(tab) == "Try square C4 to D5."
   screen = tab.screen()
   tab.click(suggest)
-  expect tab.screen() == screen and tab.stored(:unsent, "peepholes") == saved
+  expect tab.screen() == screen and saved_text(tab) == saved
   expect tab.attribute(css("#tool-mark"), "aria-pressed") == "true"
   expect text_of(tab, "#peepholes-left") == "4"
   choose(tab, :scratch)
@@ -149,25 +150,20 @@ test "a suggestion goes when another square is opened, or another tab moves the 
   expect tab.is_visible(suggest) and suggestion(tab) == ""
 }
 
-// A tab that the browser has frozen doesn't hear what another saves.
 test "a square that another tab has opened isn't suggested, even if this one hasn't heard" {
   set_time_limit(120s)
   tab = open_marked(31, "", "A2 A7 G2 G6")
-  saved = tab.stored(:unsent, "peepholes") else panic("the marks are saved")
-  newer = saved.replace(`"scratched":[]`, `"scratched":[{"x":1,"y":3}]`)
-  tab.store(:unsent, "peepholes", newer, is_heard: false)
+  newer = save_unheard(tab, 31, "B4", "A2 A7 G2 G6")
   tab.click(suggest)
   wait_for_check()
   expect suggestion(tab) == "" and text_of(tab, "#peepholes-left") == "3"
-  expect tab.stored(:unsent, "peepholes") == newer
+  expect saved_text(tab) == newer
 }
 
 test "if another tab has moved the marks unheard, the suggestion is for the new ones" {
   set_time_limit(120s)
   tab = open_marked(31, "", "A2 A7 G2 G6")
-  saved = tab.stored(:unsent, "peepholes") else panic("the marks are saved")
-  newer = saved.replace(`{"x":0,"y":1}`, `{"x":0,"y":0}`).replace(`{"x":6,"y":5}`, `{"x":6,"y":4}`)
-  tab.store(:unsent, "peepholes", newer, is_heard: false)
+  _ = save_unheard(tab, 31, "", "A1 A7 G2 G5")
   tab.click(suggest)
   wait(300ms)
   expect text_of(tab, "#on-plate").ends_with("Marked: A1, A7, G2 and G5.")
