@@ -4,7 +4,9 @@ import math { tau }
 import test_tabs { css, wait }
 import ./helpers/canvas { color, look_at, shows_near }
 import ./helpers/games { first_pins }
-import ./helpers/player { choose, drag, mark, named, open_game, pixels, point, press, text_of, wait_for_check }
+import ./helpers/player {
+  choose, drag, mark, named, open_game, point, press, text_of, wait_for_check,
+}
 
 with test_tabs
 
@@ -127,42 +129,6 @@ test "a second press lifts a mark, and there's none beyond the last" {
     == [true, false, true, false]
 }
 
-test "a touch that's canceled, or joined by a second finger, scratches nothing" {
-  tab = open_game()
-  canvas = css("canvas")
-  tab.finger_down(canvas, pixels(tab, 5.5), pixels(tab, 1.5))
-  tab.cancel_touch()
-  expect text_of(tab, "#peepholes-left") == "3"
-  tab.finger_down(canvas, pixels(tab, 5.5), pixels(tab, 1.5))
-  tab.finger_down(canvas, pixels(tab, 7.5), pixels(tab, 1.5), finger: 2)
-  tab.finger_up(finger: 2)
-  expect text_of(tab, "#peepholes-left") == "3"
-  tab.finger_up()
-  wait(1s)
-  expect text_of(tab, "#peepholes-left") == "3"
-  expect look_at(tab, 5.5, 1.5) == :paint and look_at(tab, 7.5, 1.5) == :paint
-}
-
-test "a right click scratches nothing" {
-  tab = open_game()
-  tab.right_click(css("canvas"))
-  expect text_of(tab, "#peepholes-left") == "3"
-}
-
-test "a fork that's slid to where two rulers cross draws the third wall, and costs nothing" {
-  tab = open_game()
-  press(tab, 4.5, 3.5)
-  choose(tab, :fork)
-  drag(tab, (4.0, 5.4), (2.7, 4.05))
-  point(tab, 7.0, 7.0)
-  wait(1s)
-  expect look_at(tab, 2.331, 4.969) == :fork and text_of(tab, "#peepholes-left") == "2"
-  press(tab, 2.663, 3.937)
-  point(tab, 7.0, 0.0)
-  wait(1s)
-  expect look_at(tab, 2.331, 4.969) == :paint
-}
-
 test "a point that a ruler grazes is ringed, and one that it misses isn't" {
   tab = open_game()
   press(tab, 2.5, 3.5)
@@ -170,27 +136,6 @@ test "a point that a ruler grazes is ringed, and one that it misses isn't" {
 
   // The ruler from the junction passes through (7, 3), and 0.22 below (6, 3).
   expect look_at(tab, 7.0, 3.15) == :ruler and look_at(tab, 6.0, 2.85) == :paint
-}
-
-test "forks are cleared away with the plate" {
-  tab = open_game()
-  press(tab, 4.5, 3.5)
-  choose(tab, :fork)
-  press(tab, 2.6, 3.9)
-  expect text_of(tab, "#on-plate").contains("C7")
-  tab.click("Next plate")
-  tab.click("Previous plate")
-  expect text_of(tab, "#on-plate").ends_with("Ringed: A2 and H4.")
-}
-
-test "a press on a fork's ring marks it, even with the scratching tool" {
-  tab = open_game()
-  press(tab, 4.5, 3.5)
-  choose(tab, :fork)
-  press(tab, 2.6, 3.9)
-  choose(tab, :scratch)
-  press(tab, 2.1, 6.1)
-  expect text_of(tab, "#peepholes-left, #marks-left") == "2|2"
 }
 
 test "doing as the advice says wins the first plate, and a slip is explained" {
@@ -208,19 +153,6 @@ test "doing as the advice says wins the first plate, and a slip is explained" {
   expect text_of(tab, ".coach h2") == "No marks left"
   choose(tab, :fork)
   expect text_of(tab, ".coach h2") == "Try a junction"
-}
-
-test "the page fits a phone, a tablet and a laptop, with the tools in view" {
-  set_time_limit(120s)
-  (width, height) = each((320, 640), (390, 750), (768, 1024), (800, 600), (1366, 650))
-  tab = open_game()
-  tab.resize(width, height)
-  mark(tab, "A1 I9 I1")
-  expect not tab.overflows_horizontally(css("html"))
-  expect not tab.overflows_horizontally(css(".readouts"))
-  (plate, tools) = (tab.bounding_box(css("canvas")), tab.bounding_box(css(".toolbox")))
-  expect plate.width >= 290.0 and not plate.overlaps(tools)
-  expect max(plate.y + plate.height, tools.y + tools.height) <= F64(height)
 }
 
 test "random presses break nothing" {

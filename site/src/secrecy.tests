@@ -1,6 +1,8 @@
 // A painted plate shows nothing of its pins, beyond its peepholes, its length and its counts.
 import test_tabs { BrowserTab, TestColor, css, wait }
-import ./helpers/player { choose, mark, named, open_game, pixels, point, press, text_of, type_keys, wait_for_check }
+import ./helpers/player {
+  choose, mark, named, open_game, pixels, point, press, text_of, type_keys, wait_for_check,
+}
 import ./rules/plates { deal }
 
 with test_tabs

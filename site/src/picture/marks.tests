@@ -1,6 +1,6 @@
 // Every mark reaches the canvas. Plate 60's pins are at B3, B8, F2, G9 and I6.
 import json
-import test_tabs { BrowserTab, css, wait }
+import test_tabs { css, wait }
 import ../helpers/canvas { color, drawn_marks, look_at }
 import ../helpers/games { points }
 import ../helpers/player { mark, named, open_game, point, text_of }

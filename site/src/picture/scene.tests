@@ -1,5 +1,5 @@
 // The rules' own tests say what the peepholes give. These see that all of it reaches the canvas.
-import test_tabs { BrowserTab, css, wait }
+import test_tabs { wait }
 import ../helpers/canvas { color, drawn_rings, look_at, looks_round, shows_near }
 import ../helpers/player { choose, open_game, point, press }
 import ../rules/grid { all_squares, names_of, square_under }

@@ -1,5 +1,5 @@
 // The suggested square, as it shows on the canvas.
-import test_tabs { BrowserTab, css, wait }
+import test_tabs
 import ../helpers/canvas { drawn_outlines, drawn_targets }
 import ../helpers/player { choose, open_marked, point, press, text_of }
 

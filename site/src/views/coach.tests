@@ -1,7 +1,9 @@
 // What the advice says of marks that fit.
-import test_tabs { BrowserTab, css, wait }
+import test_tabs { css }
 import ../helpers/games { first_pins }
-import ../helpers/player { checked_headline, drag, mark, open_game, point, scratch, text_of, wait_for_check }
+import ../helpers/player {
+  checked_headline, drag, mark, open_game, point, scratch, text_of, wait_for_check,
+}
 
 with test_tabs
 

@@ -1,4 +1,4 @@
-// What shows together on a phone, whichever way up it's held.
+// What shows together in a window, and above all on a phone, whichever way up it's held.
 import test_tabs { BrowserTab, css, wait }
 import ../helpers/player { mark, open_game, phone, text_of, wait_for_check }
 
@@ -105,4 +105,17 @@ test "on a phone, one scroll reaches the suggestion and its button, and the rest
   tab.scroll_by(css(".toolbox"), 0.0, -999.0)
   wait(1s)
   expect_fit(tab, width, height)
+}
+
+test "the page fits a phone, a tablet and a laptop, with the tools in view" {
+  set_time_limit(120s)
+  (width, height) = each((320, 640), (390, 750), (768, 1024), (800, 600), (1366, 650))
+  tab = open_game()
+  tab.resize(width, height)
+  mark(tab, "A1 I9 I1")
+  expect not tab.overflows_horizontally(css("html"))
+  expect not tab.overflows_horizontally(css(".readouts"))
+  (plate, tools) = (tab.bounding_box(css("canvas")), tab.bounding_box(css(".toolbox")))
+  expect plate.width >= 290.0 and not plate.overlaps(tools)
+  expect max(plate.y + plate.height, tools.y + tools.height) <= F64(height)
 }

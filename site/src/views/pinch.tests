@@ -1,6 +1,7 @@
 // Two fingers are for the browser, and one is for the tool. A page test can't read the zoom, so
 // test/zoom.mjs sees to that.
 import test_tabs { BrowserTab, css, wait }
+import ../helpers/canvas { look_at }
 import ../helpers/player { choose, mark, open_game, phone, pixels, pixels_per_step, press, text_of }
 
 with test_tabs
@@ -123,4 +124,20 @@ test "fingers that overlap change nothing, with any tool and in any order, and o
   own.land(tab)
   own.lift(tab)
   expect text_of(tab, "#peepholes-left, #on-plate") != before
+}
+
+test "a touch that's canceled, or joined by a second finger, scratches nothing" {
+  tab = open_game()
+  canvas = css("canvas")
+  tab.finger_down(canvas, pixels(tab, 5.5), pixels(tab, 1.5))
+  tab.cancel_touch()
+  expect text_of(tab, "#peepholes-left") == "3"
+  tab.finger_down(canvas, pixels(tab, 5.5), pixels(tab, 1.5))
+  tab.finger_down(canvas, pixels(tab, 7.5), pixels(tab, 1.5), finger: 2)
+  tab.finger_up(finger: 2)
+  expect text_of(tab, "#peepholes-left") == "3"
+  tab.finger_up()
+  wait(1s)
+  expect text_of(tab, "#peepholes-left") == "3"
+  expect look_at(tab, 5.5, 1.5) == :paint and look_at(tab, 7.5, 1.5) == :paint
 }

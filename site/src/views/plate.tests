@@ -1,7 +1,9 @@
 import test_tabs { BrowserTab, css, wait }
 import ../helpers/canvas { color, look_at }
 import ../helpers/games { first_pins }
-import ../helpers/player { mark, named, open_game, point, stars, text_of, type_keys, wait_for_check, wipe }
+import ../helpers/player {
+  mark, named, open_game, point, stars, text_of, type_keys, wait_for_check, wipe,
+}
 
 with test_tabs
 

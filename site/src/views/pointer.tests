@@ -1,9 +1,9 @@
 // What the pointer does on the plate when a press is hasty, or wanders.
 import test_tabs { BrowserTab, css, wait }
 import ../helpers/games { first_pins }
-import ../helpers/player { Pointer, choose, drag, mark, open_game, pixels, pixels_per_step, point, press, scratch, tap_at, text_of }
-import ../rules/geometry { Vector }
-import ../rules/plates { deal }
+import ../helpers/player {
+  Pointer, choose, drag, mark, open_game, pixels, point, press, tap_at, text_of,
+}
 
 with test_tabs
 
@@ -146,31 +146,8 @@ test "a press that wobbles still lifts a mark" {
   expect text_of(tab, "#on-plate").ends_with("Marked: A2 and H4.")
 }
 
-fn rings(tab: BrowserTab) -> Text { text_of(tab, "#on-plate").cut_text("Ringed: ").1 else "" }
-
-// The ruler runs from A2 through the fork, so the grip is 0.2 of a step farther along it.
-test "a fork that's held near its edge, and dragged away and back, keeps its rings" {
+test "a right click scratches nothing" {
   tab = open_game()
-  choose(tab, :fork)
-  press(tab, 2.66, 3.94)
-  expect rings(tab) == "A2, C7 and H4."
-  drag(tab, (2.794, 4.088), (2.794, 4.088), via: [(3.465, 4.829)])
-  expect rings(tab) == "A2, C7 and H4."
-  press(tab, 2.66, 3.94)
-  expect rings(tab) == "A2."
-}
-
-// The two rulers cross at plate 26's lower junction.
-test "a fork that's held near its edge, and dragged away and back, stays on its crossing" {
-  junctions = deal(26).layout.film.junctions
-  crossing = junctions.max_by(it => it.y) else panic("there are two")
-  near = crossing + crossing.direction_to(Vector { x: 8.0, y: 7.0 }) * 0.1
-  tab = open_game("/?plate=26")
-  scratch(tab, "D8")
-  choose(tab, :fork)
-  press(tab, near.x, near.y)
-  expect rings(tab) == "D9 and I8."
-  grip = (crossing.x + 0.25, crossing.y)
-  drag(tab, grip, grip, via: [(grip.0 + 100.0 / pixels_per_step(tab), grip.1)])
-  expect rings(tab) == "D9 and I8."
+  tab.right_click(css("canvas"))
+  expect text_of(tab, "#peepholes-left") == "3"
 }

@@ -1,7 +1,9 @@
 // A painted plate keeps its place and size on the screen. These tests have no scroll bars, so
 // test/scroll_bar.mjs sees to those.
 import test_tabs { BoundingBox, BrowserTab, css, wait }
-import ../helpers/player { Pointer, choose, laptop, open_game, open_marked, phone, pixels, point, press, tap_at, text_of }
+import ../helpers/player {
+  Pointer, choose, laptop, open_game, open_marked, phone, pixels, point, press, tap_at, text_of,
+}
 
 with test_tabs
 
