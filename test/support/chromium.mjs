@@ -120,6 +120,16 @@ class Tab {
     await this.clickAt({ x: x + width / 2, y: y + height / 2 });
   }
 
+  // `touchPoints` are the fingers that the event is about, each with its id and its spot.
+  async touch(type, touchPoints) {
+    await this.send("Input.dispatchTouchEvent", { type, touchPoints });
+    await this.nextFrame();
+  }
+
+  text(selector) {
+    return this.read(`document.querySelector('${selector}').textContent`);
+  }
+
   // Presses grid points by name, as in "A2 C7", with Mark in hand.
   async mark(names) {
     await this.click("#tool-mark");

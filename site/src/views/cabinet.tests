@@ -1,7 +1,7 @@
 import test_tabs { css, wait }
 import ../helpers/canvas { look_at }
 import ../helpers/games { first_pins }
-import ../helpers/player { mark, open_game, press, text_of, wipe }
+import ../helpers/player { choose, mark, open_game, press, text_of, wipe }
 import ../rules/plates { Level, deal }
 
 with test_tabs
@@ -54,6 +54,17 @@ test "repainting asks first, and then starts every plate again" {
   tab.click("Close")
   wait(1s)
   expect text_of(tab, "#marks-left") == "3" and look_at(tab, 8.7, 8.7) == :paint
+}
+
+test "repainting clears the forks, and puts Scratch back in hand" {
+  tab = open_game()
+  choose(tab, :fork)
+  press(tab, 2.66, 3.94)
+  mark(tab, "G7")
+  expect text_of(tab, "#on-plate").ends_with("Ringed: A2, C7 and H4. Marked: G7.")
+  for target in [css(".current"), "Repaint every plate", "Repaint", "Close"] { tab.click(target) }
+  expect tab.attribute(css("#tool-scratch"), "aria-pressed") == "true"
+  expect text_of(tab, "#on-plate").ends_with("Ringed: A2.") and text_of(tab, "#marks-left") == "3"
 }
 
 // The other tests check the plates outside a browser, so this checks that a browser deals the same.

@@ -1,8 +1,9 @@
-// What the advice says of marks that fit.
+// What the advice says, above all of marks that fit.
 import test_tabs { css }
 import ../helpers/games { first_pins }
 import ../helpers/player {
-  checked_headline, drag, mark, open_game, point, scratch, text_of, wait_for_check,
+  checked_headline, choose, drag, mark, open_game, open_marked, point, scratch, text_of,
+  wait_for_check,
 }
 
 with test_tabs
@@ -84,4 +85,37 @@ test "the advice on tied marks is the same after one is lifted and put back" {
   mark(tab, "F4 F4")
   wait_for_check()
   expect text_of(tab, "#marks-left") == "0" and tab.screen() == before
+}
+
+test "with no head start, the advice follows each tool and each peephole to the last" {
+  set_time_limit(120s)
+  tab = open_game("/?plate=76")
+  expect checked_headline(tab) == "Start in the dark"
+  choose(tab, :fork)
+  expect checked_headline(tab) == "There’s no ruler yet"
+  choose(tab, :mark)
+  expect checked_headline(tab) == "Mark the pins"
+  for (squares, headline) in [
+    ("A1", "Nothing there"),
+    ("F2", "Follow the wall"),
+    ("C5", "Two walls"),
+    ("A7 A8 H7 H8", "That was the last peephole"),
+  ] {
+    scratch(tab, squares)
+    expect checked_headline(tab) == headline
+  }
+
+  expect text_of(tab, "#peepholes-left") == "0"
+}
+
+test "marks of the wrong length are mended by a drag, but not by one onto another mark" {
+  set_time_limit(120s)
+  tab = open_marked(77, "", "A5 B1 E9 F7 G3")
+  expect checked_headline(tab) == "Wrong length" and text_of(tab, "#comparison") == "0.82 too long"
+  drag(tab, (4.0, 8.0), (5.0, 6.0))
+  expect checked_headline(tab) == "That point has a mark"
+  expect text_of(tab, "#on-plate") == "Marked: A5, B1, E9, F7 and G3."
+  drag(tab, (4.0, 8.0), (4.0, 7.0))
+  expect text_of(tab, "#comparison") == "Same length"
+  expect checked_headline(tab) == "It fits, but so do many others"
 }

@@ -72,3 +72,14 @@ test "a fork that's held near its edge, and dragged away and back, stays on its 
   drag(tab, grip, grip, via: [(grip.0 + 100.0 / pixels_per_step(tab), grip.1)])
   expect rings(tab) == "D9 and I8."
 }
+
+test "a fork snaps to where another's arm crosses its ruler" {
+  tab = open_game("/?plate=26")
+  scratch(tab, "D8 E3")
+  expect rings(tab) == "D9, G2 and I8."
+  choose(tab, :fork)
+  press(tab, 4.66, 6.29)
+  expect rings(tab) == "D9, G2 and I8."
+  press(tab, 3.77, 3.48)
+  expect rings(tab) == "B4, D9, G2 and I8." and text_of(tab, "#peepholes-left") == "2"
+}

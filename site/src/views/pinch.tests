@@ -1,5 +1,5 @@
-// Two fingers are for the browser, and one is for the tool. A page test can't read the zoom, so
-// test/zoom.mjs sees to that.
+// Two fingers are for the browser, and one is for the tool. A page test can't read the zoom, or
+// slide two fingers at once, so test/zoom.mjs sees to those.
 import test_tabs { BrowserTab, css, wait }
 import ../helpers/canvas { look_at }
 import ../helpers/player { choose, mark, open_game, phone, pixels, pixels_per_step, press, text_of }

@@ -24,6 +24,26 @@ test "a plate can be won with the keyboard alone, and is described as it goes" {
   expect stars(tab) == "3 of 3 stars"
 }
 
+test "the cursor stops at the edge with each tool, and a held Enter presses once" {
+  set_time_limit(120s)
+  tab = open_game()
+  tab.focus(css("canvas"))
+  type_keys(tab, "enter" + " right".repeat(9) + " down".repeat(9))
+  expect text_of(tab, "#at-cursor") == "Square H8 to I9"
+  type_keys(tab, "ctrl+left")
+  expect text_of(tab, "#at-cursor") == "Square H8 to I9"
+  type_keys(tab, "3")
+  expect text_of(tab, "#at-cursor") == "Point H8"
+  type_keys(tab, "right right down down")
+  expect text_of(tab, "#at-cursor") == "Point I9"
+  tab.key_down("enter")
+  for _ in 0..3 { tab.key_repeat("enter") }
+  tab.key_up("enter")
+  expect text_of(tab, "#on-plate").ends_with("Marked: I9.")
+  type_keys(tab, "2")
+  expect text_of(tab, "#at-cursor, #peepholes-left") == "Near I9|3"
+}
+
 test "the keyboard can put a fork on a crossing" {
   tab = open_game()
   tab.focus(css("canvas"))

@@ -133,6 +133,25 @@ test "a suggestion stays through other tools, a refused move and a wipe that's c
   expect suggestion(tab) == "Try square B4 to C5."
 }
 
+test "a suggestion and a look-alike stay through a fork on its pin, and a scratch that's refused" {
+  set_time_limit(120s)
+  tab = open_marked(77, "E4 B3", "A5 B1 F7 G3 G8")
+  for label in [show, suggest] { tab.click(label) }
+  always(
+    () => text_of(tab, "#answer") == "Answer 1 of 2: A5, B1, E8, F7 and G3."
+      and suggestion(tab) == "Try square E7 to F8."
+      and text_of(tab, "#on-plate").ends_with("Marked: A5, B1, F7, G3 and G8.")
+      and text_of(tab, "#peepholes-left") == "5",
+    () => {
+      choose(tab, :fork)
+      press(tab, 4.0, 7.0)
+      expect checked_headline(tab) == "Try a junction"
+      scratch(tab, "E4")
+      expect checked_headline(tab) == "That one’s open already"
+    },
+  )
+}
+
 // Each of these leaves marks that have look-alikes.
 test "a suggestion goes when another square is opened, or another tab moves the marks" {
   set_time_limit(120s)

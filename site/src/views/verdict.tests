@@ -1,8 +1,8 @@
-// These play plate 1, whose pins are at A2, C7 and H4.
+// What's shown and offered after the wipe.
 import test_tabs { css, wait }
 import ../helpers/canvas { color, look_at }
 import ../helpers/games { first_pins }
-import ../helpers/player { mark, open_game, press, stars, text_of, wipe }
+import ../helpers/player { mark, open_game, open_marked, press, stars, text_of, wipe }
 
 with test_tabs
 
@@ -73,6 +73,25 @@ test "a win offers a harder plate" {
   wipe(tab)
   tab.click("Try a harder one")
   expect text_of(tab, ".current strong") == "Plate 26"
+}
+
+test "a win on the last plate offers the first, and no harder one" {
+  set_time_limit(120s)
+  tab = open_marked(100, "", "B6 D1 H1 H5 H7")
+  for label in ["Wipe the paint away", "Wipe it"] { tab.click(label) }
+  wait(2s)
+  expect stars(tab) == "3 of 3 stars" and text_of(tab, "#score") == "You had 7 peepholes to spare."
+  expect text_of(tab, "aside > button") == "On to plate 1"
+}
+
+test "a wipe with no marks names the pins once, and offers the next plate but no harder one" {
+  tab = open_game()
+  for label in ["Wipe the paint away", "Wipe it"] { tab.click(label) }
+  wait(2s)
+  expect stars(tab) == "0 of 3 stars"
+  expect text_of(tab, ".verdict h2, .verdict p")
+    == "You found 0 of 3 pins|You missed A2, C7 and H4."
+  expect text_of(tab, "aside > button") == "On to plate 2"
 }
 
 test "a new result takes the focus, but an old one leaves it where it is" {
