@@ -46,7 +46,7 @@ pub fn forks_after(forks: [Fork], rulers: [Ruler], stroke: Stroke) -> List<Fork>
   ruler = in_reach.min_by(it => it.span.distance_to(stroke.from)) else return forks
   others = forks.filter(fork => not fork.rides(ruler))
   if held is not none and stroke.is_at_start() {
-    return if stroke.is_tap() { others } else { forks }
+    return if stroke.has_moved { forks } else { others }
   }
 
   place = if held is some(fork) { fork.at + (stroke.to - stroke.from) } else { stroke.to }

@@ -15,10 +15,9 @@ pub data Stroke {
 }
 
 pub fn Stroke.is_at_start(self) -> Bool { @from.distance_to(@to) < 0.1 }
-pub fn Stroke.is_tap(self) -> Bool { not @has_moved and @is_at_start() }
 
 pub fn Stroke.go_to(edit self, place: Vector) {
   @to = place
-  @has_moved = not @is_tap()
+  if not @is_at_start() { @has_moved = true }
   if nearest_point(place) != nearest_point(@from) { @has_left_point = true }
 }

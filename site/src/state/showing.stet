@@ -6,7 +6,10 @@ import ../rules/grid { places }
 import ../rules/sketch { is_same_length, sketch_of }
 import ../rules/steiner { shortest_film }
 import ./comparing
+import ./forking
 import ./hand
+import ./keyboard
+import ./pointer
 import ./session
 import ./suggesting
 import ./tug
@@ -15,7 +18,7 @@ import ./tug
 live foreseen = session.game.foresee(hand.pending)
 
 // Marks follow the pointer while it's down, and so do their film and its length.
-pub live marked: Game = if hand.is_pressing
+pub live marked: Game = if pointer.is_down
     and @foreseen is some(game)
     and hand.pending is [.., :mark(_)] {
   game
@@ -43,17 +46,17 @@ pub live scene = Scene {
   number: session.number,
   sights: session.sights,
   rulers: session.rulers,
-  forks: if hand.is_pressing { hand.pending_forks } else { hand.forks },
-  ghost_fork: if hand.is_pressing {
+  forks: if pointer.is_down { hand.pending_forks } else { forking.forks },
+  ghost_fork: if pointer.is_down {
     none
   } else {
-    hand.pending_forks.first_where(fork => not hand.forks.has(fork))
+    hand.pending_forks.first_where(fork => not forking.forks.has(fork))
   },
   marks: @marked.marks,
   sketch: @sketch,
   look_alike: comparing.shown,
   suggested: suggesting.shown?.square,
   preview: if @foreseen is none { none } else { hand.pending.last() },
-  cursor: hand.cursor,
+  cursor: keyboard.cursor,
   bare: @bare,
 }

@@ -2,6 +2,7 @@
 // pin springs back when it's let go, and the game knows nothing of it.
 import ../rules/geometry { Vector }
 import ../rules/grid { Point, places, squares_across }
+import ./session
 
 data Pull { pin: Point, offset: Vector }
 
@@ -10,10 +11,11 @@ pub live is_held = @pull is not none and not spring_back.running
 
 const grab_reach = 0.6
 
-// Starts to pull the pin that's at this place, if there is one.
-pub fn grab(pins: [Point], place: Vector) {
+// Starts to pull the pin that's at this place, if there is one and the wipe is over.
+pub fn grab(place: Vector) {
+  outcome = session.outcome else return
   spring_back.stop()
-  near = pins.first_where(pin => pin.place().distance_to(place) < grab_reach)
+  near = outcome.layout.pins.first_where(pin => pin.place().distance_to(place) < grab_reach)
   @pull = near.map(pin => Pull { pin, offset: Vector {} })
 }
 
