@@ -3,7 +3,7 @@ import ./film { Film }
 import ./game { Game, Refusal }
 import ./others { Others }
 import ./rulers { Ruler, rulers_for }
-import ./sketch { fits_peepholes, is_same_length }
+import ./sketch { fit_of }
 import ./tools { Tool }
 
 pub table Advice  | opening: Str                 | detail: Str {
@@ -37,6 +37,7 @@ pub fn Advice.headline(self, others: Others) -> Text {
   }
 }
 
+// `sketch` and `others` are those of the marks in `game`.
 pub fn advise(game: Game, sketch: Film?, others: Others, tool: Tool, refusal: Refusal?) -> Advice {
   claim if result == :all_agrees { others is :alone }
   claim if result is :scratch_more | :must_guess {
@@ -55,13 +56,15 @@ pub fn advise(game: Game, sketch: Film?, others: Others, tool: Tool, refusal: Re
     return if rulers_for(game.sights()).is_empty() { :no_ruler } else { :slide_fork }
   }
 
-  if sketch is some(film) { return about_sketch(game, film, others) }
-  if tool == :mark { :place_marks } else { about_peepholes(game) }
+  match fit_of(game, sketch) {
+    :unmarked => if tool == :mark { :place_marks } else { about_peepholes(game) }
+    :misfit => :misfit
+    :wrong_length(_) => :wrong_length
+    :fits => about_others(game, others)
+  }
 }
 
-fn about_sketch(game: Game, sketch: Film, others: Others) -> Advice {
-  if not fits_peepholes(sketch, game.sights()) { return :misfit }
-  if not is_same_length(sketch.length(), game.film_length()) { return :wrong_length }
+fn about_others(game: Game, others: Others) -> Advice {
   match others {
     :unknown => :checking
     :alone => :all_agrees

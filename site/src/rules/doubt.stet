@@ -4,7 +4,7 @@ import ./evidence { evidence_of }
 import ./game { Game, Refusal }
 import ./grid { Point, places }
 import ./others { Answers, others_of }
-import ./sketch { comparison, fits_peepholes, is_same_length, sketch_of }
+import ./sketch { comparison, fit_of, fits_peepholes, is_same_length, sketch_of }
 import ./steiner { shortest_film }
 import ./tools { Tool }
 
@@ -32,14 +32,15 @@ pub fn doubt_about(game: Game, answers: Answers?) -> Doubt? {
     }
   }
 
-  sketch = sketch_of(game) else return :unmarked(game.marks_left())
-  if not fits_peepholes(sketch, game.sights()) { return :misfit }
-  (sketched, hidden) = (sketch.length(), game.film_length())
-  if not is_same_length(sketched, hidden) { return :wrong_length(comparison(sketched, hidden)) }
-  match others_of(game, answers) {
-    :alone => none
-    :few(_) | :many => :not_alone
-    :unknown => :unchecked
+  match fit_of(game, sketch_of(game)) {
+    :unmarked => :unmarked(game.marks_left())
+    :misfit => :misfit
+    :wrong_length(sketched) => :wrong_length(comparison(sketched, game.film_length()))
+    :fits => match others_of(game, answers) {
+      :alone => none
+      :few(_) | :many => :not_alone
+      :unknown => :unchecked
+    }
   }
 }
 

@@ -10,11 +10,18 @@ pub fn sketch_of(game: Game) -> Film? {
   if game.marks_left() == 0 { shortest_film(places(game.marks)) } else { none }
 }
 
-// Whether every pin has a mark, and their film agrees with the peepholes and the length.
-pub fn marks_fit(game: Game) -> Bool {
-  sketch = sketch_of(game) else return false
-  fits_peepholes(sketch, game.sights()) and is_same_length(sketch.length(), game.film_length())
+// The first way in which the marks fall short, if any. A wrong length comes with the sketch's.
+pub type Fit = unmarked | misfit | wrong_length(sketched: F64) | fits
+
+// `sketch` is `sketch_of(game)`, which the page may have to hand.
+pub fn fit_of(game: Game, sketch: Film?) -> Fit {
+  film = sketch else return :unmarked
+  if not fits_peepholes(film, game.sights()) { return :misfit }
+  length = film.length()
+  if is_same_length(length, game.film_length()) { :fits } else { :wrong_length(length) }
 }
+
+pub fn marks_fit(game: Game) -> Bool { fit_of(game, sketch_of(game)) is :fits }
 
 // Whether the sketch would look just like the hidden film, through every peephole.
 pub fn fits_peepholes(sketch: Film, sights: [Sight]) -> Bool {

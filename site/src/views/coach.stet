@@ -7,8 +7,10 @@ import ../state/session
 import ../state/showing
 
 pub view Coach() {
+  // While a mark is dragged, all of this goes by where it's held, and not by the marks that are
+  // down.
   live others = others_of(showing.marked, check.answers)
-  live advice = advise(session.game, showing.sketch, @others, hand.tool, session.refusal)
+  live advice = advise(showing.marked, showing.sketch, @others, hand.tool, session.refusal)
 
   <div class="coach" class.refused={session.refusal is not none} role="status">
     <h2>{@advice.headline(@others)}</h2>
