@@ -6,34 +6,55 @@ import ./rulers { Ruler, rulers_for }
 import ./sketch { fit_of }
 import ./tools { Tool }
 
-pub table Advice  | opening: Str                 | detail: Str {
-  open_one        | "Start in the dark"          | "Scratch a peephole in any square. The film is likeliest to cross the middle."
-  follow_wall     | "Follow the wall"            | "A wall runs straight until it meets a pin or a junction. Press a square along the ruler to scratch a peephole there."
-  found_nothing   | "Nothing there"              | "That tells you something too: any wall that was heading this way has stopped short."
-  found_junction  | "A junction"                 | "Three walls always meet at 120°. Each leads to a pin or to another junction. Press a ringed point to mark it as a pin."
-  rulers_cross    | "Two walls"                  | "Where their rulers cross, there may be a junction. Put a fork there to see the third wall, and save a peephole."
-  no_peepholes    | "That was the last peephole" | "Use the fork to work out the walls that you haven’t seen, and then mark the pins."
-  slide_fork      | "Try a junction"             | "Slide along a ruler, and the fork’s arms show where two more walls would run. Press a fork to take it off."
-  no_ruler        | "There’s no ruler yet"       | "A fork slides along a ruler, so scratch until you find a wall."
-  place_marks     | "Mark the pins"              | "A pin’s ruler goes right through it, so ringed points are the best bets. Press a mark to lift it, or drag it."
-  misfit          | "Something’s off"            | "The dashed film is what your marks would hold, and it doesn’t match the peepholes. Try dragging a mark."
-  wrong_length    | "Wrong length"               | "Your film matches every peephole, but the two lengths differ. Try dragging a mark."
-  checking        | "Checking for other answers" | "Your film has the right length, and matches every peephole. You can play on meanwhile."
-  all_agrees      | "It all fits"                | "Your film has the right length, and matches every peephole. Nothing else does, so wipe the paint away."
-  scratch_more    | "It fits, but so"            | "Other pins would look just the same so far. Scratch another peephole to tell them apart."
-  must_guess      | "It fits, but so"            | "Other pins would look just the same. There’s no peephole left, so you’ll have to guess."
-  already_open    | "That one’s open already"    | "It cost you nothing. Choose another square."
-  none_to_scratch | "No peepholes left"          | "Choose Mark to put down your marks, or Fork to try a junction."
-  already_marked  | "That point has a mark"      | "No two pins stand on the same point."
-  none_to_mark    | "No marks left"              | "There’s one for each pin. Drag a mark to move it, or press it to lift it."
+pub type Advice =
+  | open_one
+  | follow_wall
+  | found_nothing
+  | found_junction
+  | rulers_cross
+  | no_peepholes
+  | slide_fork
+  | no_ruler
+  | place_marks
+  | misfit
+  | wrong_length
+  | checking
+  | all_agrees
+  | scratch_more
+  | must_guess
+  | already_open
+  | none_to_scratch
+  | already_marked
+  | none_to_mark
+
+// The headline, and the detail below it.
+pub table Advice.words(self, others: Others) -> (Text, Text) {
+  :open_one        | _ => ("Start in the dark", "Scratch a peephole in any square. The film is likeliest to cross the middle.")
+  :follow_wall     | _ => ("Follow the wall", "A wall runs straight until it meets a pin or a junction. Press a square along the ruler to scratch a peephole there.")
+  :found_nothing   | _ => ("Nothing there", "That tells you something too: any wall that was heading this way has stopped short.")
+  :found_junction  | _ => ("A junction", "Three walls always meet at 120°. Each leads to a pin or to another junction. Press a ringed point to mark it as a pin.")
+  :rulers_cross    | _ => ("Two walls", "Where their rulers cross, there may be a junction. Put a fork there to see the third wall, and save a peephole.")
+  :no_peepholes    | _ => ("That was the last peephole", "Use the fork to work out the walls that you haven’t seen, and then mark the pins.")
+  :slide_fork      | _ => ("Try a junction", "Slide along a ruler, and the fork’s arms show where two more walls would run. Press a fork to take it off.")
+  :no_ruler        | _ => ("There’s no ruler yet", "A fork slides along a ruler, so scratch until you find a wall.")
+  :place_marks     | _ => ("Mark the pins", "A pin’s ruler goes right through it, so ringed points are the best bets. Press a mark to lift it, or drag it.")
+  :misfit          | _ => ("Something’s off", "The dashed film is what your marks would hold, and it doesn’t match the peepholes. Try dragging a mark.")
+  :wrong_length    | _ => ("Wrong length", "Your film matches every peephole, but the two lengths differ. Try dragging a mark.")
+  :checking        | _ => ("Checking for other answers", "Your film has the right length, and matches every peephole. You can play on meanwhile.")
+  :all_agrees      | _ => ("It all fits", "Your film has the right length, and matches every peephole. Nothing else does, so wipe the paint away.")
+  :scratch_more    | _ => (others_fit_too(others), "Other pins would look just the same so far. Scratch another peephole to tell them apart.")
+  :must_guess      | _ => (others_fit_too(others), "Other pins would look just the same. There’s no peephole left, so you’ll have to guess.")
+  :already_open    | _ => ("That one’s open already", "It cost you nothing. Choose another square.")
+  :none_to_scratch | _ => ("No peepholes left", "Choose Mark to put down your marks, or Fork to try a junction.")
+  :already_marked  | _ => ("That point has a mark", "No two pins stand on the same point.")
+  :none_to_mark    | _ => ("No marks left", "There’s one for each pin. Drag a mark to move it, or press it to lift it.")
 }
 
-pub fn Advice.headline(self, others: Others) -> Text {
-  if self is not (:scratch_more | :must_guess) { return @opening }
+fn others_fit_too(others: Others) -> Text {
   match others {
-    :few([_]) => "{@opening} does 1 other"
-    :few(look_alikes) => "{@opening} do {look_alikes.size} others"
-    else => "{@opening} do many others"
+    :few([_]) => "It fits, but so does 1 other"
+    :few(look_alikes) => "It fits, but so do {look_alikes.size} others"
+    else => "It fits, but so do many others"
   }
 }
 
