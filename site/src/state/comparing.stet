@@ -1,8 +1,9 @@
 // The look-alike that the player has asked to see.
-import ../rules/grid { Point, Square, in_order }
+import ../rules/grid { Point }
 import ../rules/look_alike { LookAlike }
 import ../rules/others { others_of }
 import ./check
+import ./hints { Hints }
 import ./session
 
 // There are none to show if there are many. It goes by the marks that are down.
@@ -11,20 +12,8 @@ pub live listed: List<List<Point>> = match others_of(session.game, check.answers
   else => []
 }
 
-// A choice lasts only for as long as none of these changes.
-pub data Position { plate: Int, scratched: List<Square>, marks: List<Point> }
-
-pub live position = Position {
-  plate: session.number,
-  scratched: session.game.scratched,
-  marks: in_order(session.game.marks),
-}
-
-data Choice { made_in: Position, index: Int }
-var choice: Choice? = none
-
 // Where it comes in the list.
-pub live index: Int? = if @choice is some(it) and it.made_in == @position { it.index } else { none }
+pub live index: Int? = hints.current.look_alike
 
 pub live shown: LookAlike? = if @index is some(index) and @listed.get(index) is some(pins) {
   LookAlike(pins, session.game.marks)
@@ -32,19 +21,12 @@ pub live shown: LookAlike? = if @index is some(index) and @listed.get(index) is 
   none
 }
 
-// It doesn't come back if the marks do.
-task follow_position {
-  restart on @position
-
-  hide()
-}
-
 pub fn show_next() {
   next = (@index else -1) + 1
-  @choice = Choice { made_in: @position, index: if next < @listed.size { next } else { 0 } }
+  hints.keep(Hints { ..hints.current, look_alike: if next < @listed.size { next } else { 0 } })
 }
 
-pub fn hide() { @choice = none }
+pub fn hide() { hints.keep(Hints { ..hints.current, look_alike: none }) }
 
 // If another tab has played since, the look-alike goes, and the marks are left alone.
 pub fn use_shown() {
