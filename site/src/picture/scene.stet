@@ -36,28 +36,39 @@ pub data Scene {
 
 pub fn animate(canvas: HTMLCanvasElement, current_scene: fn() -> Scene) {
   pen = canvas.get_context("2d") else return
-  var surfaces = Surfaces(1), motion = Motion(), number = 0
-  var last_frame = await Window.next_frame()
+  var motion = Motion(), last_frame = await Window.next_frame()
+
+  // What the last frame used and showed, once there has been one.
+  var last_surfaces: Surfaces? = none, last_plate: Int? = none
   loop {
     now = await Window.next_frame()
-    pixels = (F64(canvas.client_width) * window.device_pixel_ratio).round().to_int_clamped(1, 2400)
-    if pixels != surfaces.paint.width {
-      canvas.width = pixels
-      canvas.height = pixels
-      surfaces = Surfaces(pixels)
+    pixels = match_screen(canvas)
+    surfaces = match last_surfaces {
+      some(kept) if kept.are_usable_at(pixels) => kept
+      else => Surfaces(pixels)
     }
 
-    if surfaces.are_lost() { surfaces = Surfaces(pixels) }
-
     scene = current_scene()
-    if scene.number != number { motion = Motion(is_wiped: scene.bare is not none) }
-    number = scene.number
+    if scene.number != last_plate { motion = Motion(is_wiped: scene.bare is not none) }
     open = scene.sights.map(sight => sight.square)
     motion.advance(open, scene.bare is not none, (now - last_frame) / 1000.0)
     if Window.matches_media("(prefers-reduced-motion: reduce)") { motion.finish() }
-    last_frame = now
     draw(pen, scene, motion, surfaces)
+    last_frame = now
+    last_surfaces = surfaces
+    last_plate = scene.number
   }
+}
+
+// Gives the canvas a pixel for each of the screen's, and returns how many that is across.
+fn match_screen(canvas: HTMLCanvasElement) -> Int {
+  pixels = (F64(canvas.client_width) * window.device_pixel_ratio).round().to_int_clamped(1, 2400)
+  if canvas.width != pixels or canvas.height != pixels {
+    canvas.width = pixels
+    canvas.height = pixels
+  }
+
+  pixels
 }
 
 fn draw(pen: Pen, scene: Scene, motion: Motion, surfaces: Surfaces) {

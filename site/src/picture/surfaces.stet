@@ -12,9 +12,13 @@ pub fn Surfaces.new(pixels: Int) -> Surfaces {
   Surfaces { paint: surface(pixels, draw_paint), glass: surface(pixels, draw_glass) }
 }
 
+pub fn Surfaces.are_usable_at(self, pixels: Int) -> Bool {
+  @paint.width == pixels and not @are_lost()
+}
+
 // A restart of the browser's graphics blanks every canvas, each in its own time. It also resets the
 // pen, so a surface is lost if its pen is no longer fitted to the plate.
-pub fn Surfaces.are_lost(self) -> Bool {
+fn Surfaces.are_lost(self) -> Bool {
   [@paint, @glass].any(it => it.get_context("2d") is some(pen) and pen.get_transform().is_identity)
 }
 

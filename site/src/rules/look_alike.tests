@@ -1,6 +1,6 @@
 import ../helpers/games { played, points }
-import ./cursor { describe_telling }
 import ./grid { are_distinct }
+import ./wording { describe_telling }
 
 fn telling(pins: Str, marks: Str) -> Text {
   describe_telling(LookAlike(points(pins), points(marks)).telling)

@@ -87,7 +87,7 @@ fn visible_piece(wall: Segment, square: Square) -> Segment? {
     wall.distance_across(center) < radius and 0.0 < wall.distance_along(center) < wall.length()
   if not (starts_inside or ends_inside or passes_through) { return none }
   chord = chord_along(wall, square)
-  left_to_right(
+  rightward_piece(
     if starts_inside { wall.from } else { chord.from },
     if ends_inside { wall.to } else { chord.to },
   )
@@ -95,7 +95,7 @@ fn visible_piece(wall: Segment, square: Square) -> Segment? {
 
 // Walls run outward from the first pin. A piece that kept that direction would hint at which end
 // has a pin, by the side that its ruler lies on. An upright piece runs from top to bottom.
-fn left_to_right(a: Vector, b: Vector) -> Segment {
+fn rightward_piece(a: Vector, b: Vector) -> Segment {
   is_in_order = if (b.x - a.x).abs() < hair { a.y <= b.y } else { a.x < b.x }
   if is_in_order { Segment { from: a, to: b } } else { Segment { from: b, to: a } }
 }

@@ -9,6 +9,9 @@ import ./geometry { Segment, Vector, hair }
 // A wall that's shorter than this has shrunk to nothing. The film without it is listed anyway.
 const vanishing = 1e-9
 
+// Two films tie if their lengths are closer than this, which only rounding would explain.
+const tie_slack = 1e-9
+
 // All that lies at the far end of one wall, before it's known where that wall starts.
 type Branch =
   | pin(at: Vector, beyond: Frozen<Film>)
@@ -32,13 +35,13 @@ pub fn all_films(pins: [Vector]) -> List<Film> {
 // If films tie, it's the one whose walls come first by their middles, from left to right and then
 // downward. The pins are sorted, so that their order can't even change the rounding.
 pub fn shortest_film(pins: [Vector]) -> Film {
-  films = all_films(left_to_right(pins))
+  films = all_films(in_fixed_order(pins))
   least = films.map(film => film.length()).min() else return Film {}
-  tied = films.filter(film => film.length() - least < vanishing)
+  tied = films.filter(film => film.length() - least < tie_slack)
   tied.min_by(film => film.walls.map(rounded_middle).sorted()) else Film {}
 }
 
-pub fn left_to_right(pins: [Vector]) -> List<Vector> { pins.sorted_by(pin => (pin.x, pin.y)) }
+pub fn in_fixed_order(pins: [Vector]) -> List<Vector> { pins.sorted_by(pin => (pin.x, pin.y)) }
 
 // Two middles that are in line mustn't be told apart by a last digit.
 fn rounded_middle(wall: Segment) -> (F64, F64) {

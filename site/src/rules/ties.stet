@@ -3,14 +3,14 @@ import ./game { Game }
 import ./grid { Point, places }
 import ./look_alike { LookAlike }
 import ./sketch { sketch_of }
-import ./steiner { left_to_right, shortest_film }
+import ./steiner { in_fixed_order, shortest_film }
 
 // The claims on the wipe's question and on a suggestion are worded by this film too.
 pub proof fn one_film_for_any_order(points: [Point], reordered: [Point]) {
   require is_permutation(points, reordered)
   claim identical(shortest_film(places(points)), shortest_film(places(reordered)))
 
-  (first, second) = (left_to_right(places(points)), left_to_right(places(reordered)))
+  (first, second) = (in_fixed_order(places(points)), in_fixed_order(places(reordered)))
   prove is_permutation(places(points), places(reordered))
   prove is_permutation(first, second)
   proof permutation_sorted(first, second, (a, b) => (a.x, a.y) < (b.x, b.y))

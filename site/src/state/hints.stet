@@ -25,8 +25,8 @@ pub live current = if @asked is some(it) and it.made_in == @situation { it.hints
 
 pub fn keep(take hints: Hints) { @asked = Asked { made_in: @situation, hints } }
 
-// Hints that have gone are forgotten, so that they don't come back if the marks do. But asking reads
-// the newest save, so the situation may change along with a hint that's about the new one.
+// Hints that have gone are forgotten, so that they don't come back if the marks do. But asking
+// reads the newest save, so the situation may change along with a hint that's about the new one.
 task forget_stale {
   restart on @situation
 

@@ -1,8 +1,8 @@
 // The buttons that go through the look-alikes or suggest a square, and the words for what shows.
 // They're below all the rest, so that no other button moves when the check ends.
 import browser
-import ../rules/cursor { describe_suggestion, describe_telling }
 import ../rules/grid { names_of }
+import ../rules/wording { describe_suggestion, describe_telling }
 import ../state/comparing
 import ../state/suggesting
 

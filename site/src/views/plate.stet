@@ -1,7 +1,7 @@
 // The canvas, and the words that tell a screen reader what's on it.
 import browser
 import ../picture/scene { animate }
-import ../rules/cursor { describe_cursor, describe_plate }
+import ../rules/wording { describe_cursor, describe_plate }
 import ../state/forking
 import ../state/keyboard
 import ../state/pointer

@@ -2,7 +2,7 @@ import test_tabs { BrowserTab, css, wait }
 import ../helpers/canvas { color, look_at }
 import ../helpers/games { first_pins }
 import ../helpers/player {
-  mark, named, open_game, point, stars, text_of, type_keys, wait_for_check, wipe,
+  mark, named, open_game, phone, point, stars, text_of, type_keys, wait_for_check, wipe,
 }
 
 with test_tabs
@@ -157,4 +157,12 @@ test "the plate is never blank while the window is resized" {
   tab.resize(1000, 700)
   wait(250ms)
   expect look_at(tab, 7.5, 0.5) == :paint
+}
+
+// A new canvas is 300 by 150, so only its height is wrong here.
+test "a plate that's just 300 pixels wide is drawn to its foot" {
+  tab = open_game(on: phone(324, 640))
+  wait(1s)
+  expect tab.bounding_box(css("canvas")).width == 300.0
+  expect tab.attribute(css("canvas"), "height") == "300" and look_at(tab, 7.5, 7.5) == :paint
 }
