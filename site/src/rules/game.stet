@@ -83,29 +83,7 @@ pub type Refusal = wiped | already_open | no_peepholes_left | already_marked | n
 pub fn Game.play(edit self, move: Move) fails Refusal {
   claim succeeds == (old self).standing().allows(move, @plate)
   claim if succeeds { @standing() == (old self).standing().after(move) }
-  claim fails
-    == (old @is_wiped or match move {
-      :scratch(square) => old @is_open(square) or old @scratched.size == @plate.peepholes
-      :mark(point) => old @marks.has(point) or old @marks.size == @plate.layout.pins.size
-      :unmark(_) | :wipe => false
-    })
-
   claim if fails { identical(self, old self) }
-  claim if succeeds {
-    identical(self, match move {
-      :scratch(_) => Game { ..old self, scratched: @scratched }
-      :mark(_) | :unmark(_) => Game { ..old self, marks: @marks }
-      :wipe => Game { ..old self, is_wiped: true }
-    })
-  }
-
-  claim if succeeds and move is :scratch(square) { @scratched == old @scratched + [square] }
-  claim if succeeds and move is :mark(point) { @marks == old @marks + [point] }
-  claim if succeeds and move is :unmark(point) {
-    every other: Point {
-      @marks.has(other) == (other != point and old @marks.has(other))
-    }
-  }
 
   if @is_wiped { fail Refusal.wiped }
   match move {

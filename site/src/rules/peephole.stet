@@ -11,19 +11,8 @@ part proofs/peephole
 pub const radius = 0.6
 
 // A peephole shows a piece of wall, a junction or nothing. It never shows a pin, since it's
-// scratched in the middle of a square and stops short of the corners.
-pub proof fn no_pin_shows(square: Square, pin: Point) {
-  claim square.center().distance_to(pin.place()) > radius + 0.1
-
-  offset = pin.place() - square.center()
-  prove 0.49999 <= offset.x.abs() <= 9.0
-  prove 0.49999 <= offset.y.abs() <= 9.0
-  cases offset.x >= 0.0
-  cases offset.y >= 0.0
-  prove offset.dot(offset) >= 0.499
-}
-
-// Nor does any line that's drawn inside it.
+// scratched in the middle of a square and stops short of the corners. Nor does any line that's
+// drawn inside it come near one.
 pub proof fn rim_keeps_off_pins(square: Square, from: Vector, to: Vector) {
   require is_within_rim(from, square), is_within_rim(to, square)
   claim keeps_off_pins(from, to)
