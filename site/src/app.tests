@@ -5,7 +5,8 @@ import test_tabs { css, wait }
 import ./helpers/canvas { color, look_at, shows_near }
 import ./helpers/games { first_pins }
 import ./helpers/player {
-  choose, drag, mark, named, open_game, point, press, text_of, wait_for_check,
+  checked_headline, choose, drag, mark, named, open_game, point, press, stars, text_of,
+  wait_for_check, wipe,
 }
 
 with test_tabs
@@ -153,6 +154,17 @@ test "doing as the advice says wins the first plate, and a slip is explained" {
   expect text_of(tab, ".coach h2") == "No marks left"
   choose(tab, :fork)
   expect text_of(tab, ".coach h2") == "Try a junction"
+}
+
+test "the first game goes as README.md tells it" {
+  tab = open_game("/?plate=1")
+  expect text_of(tab, ".goal strong, #hidden-length") == "3 pins|10.57"
+  press(tab, 2.5, 3.5)
+  expect text_of(tab, "#on-plate").ends_with("C4 to D5 shows a junction. Ringed: A2, C7 and H4.")
+  for (x, y) in named(first_pins) { press(tab, x, y) }
+  expect text_of(tab, "#sketch-length") == "10.57" and checked_headline(tab) == "It all fits"
+  wipe(tab)
+  expect stars(tab) == "3 of 3 stars" and text_of(tab, "#score") == "You had 2 peepholes to spare."
 }
 
 test "random presses break nothing" {
